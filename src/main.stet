@@ -1,0 +1,42 @@
+// quantum-golf
+//
+// Plays Quantum Mini Golf on the terminal until the user quits.
+import cli
+import io
+import screen_io { ScreenIo }
+import terminal
+import extra/term_ui as ui
+import ./green { Green }
+import ./view
+
+// Mini golf in which the ball is a quantum wave.
+data Options is cli.Cli {}
+
+// How long the program has to finish after a signal such as SIGTERM.
+const time_to_stop = 5s
+
+// Takes over the terminal, runs the view until it ends, and then puts the terminal back.
+fn run_on_screen(edit lawn: Green) -> ui.Ending {
+  (ending, received) = terminal.full_screen(time_to_stop, screen => with ScreenIo = screen.io() {
+    ui.run(edit lawn, (edit draft, edit provider) => with ui.View = edit provider {
+      view.show(draft)
+    })
+  })
+
+  // If a signal stopped the program, it exits by that signal once main has returned.
+  if received is some(signal) { Signals.exit_with_signal(signal) }
+  ending
+}
+
+fn main() -> u8 {
+  _ = cli.read<Options>("quantum-golf") catch e { return cli.report(e) }
+  var lawn = Green.new([], green.circle(120.0, 40.0, 10.0))
+  ending = run_on_screen(edit lawn) catch e {
+    return io.report(1, "quantum-golf: can't use the terminal: {e}")
+  }
+
+  match ending {
+    :quit => 0
+    :interrupted => 130  // as a shell reports Ctrl-C
+  }
+}

@@ -1,0 +1,13 @@
+// What the screen shows, and what each key does.
+import extra/term_ui as ui
+import ./green { Green }
+import ./picture
+
+// This runs again after every key or timer, so change the state only inside a handler, such as
+// `if ui.is_pressed(…)` or `if ui.every(…)`.
+pub fn show(lawn: Green) {
+  ui.label("Quantum Mini Golf")
+  ui.canvas((edit frame) => picture.draw(edit frame, lawn))
+  if ui.is_pressed(:char('q'), help: "quit") { ui.quit() }
+  ui.key_help()
+}
