@@ -1,0 +1,149 @@
+// The ball's wave function, and Schrödinger's equation for it.
+//
+// The units are ħ = 1 and mass = 1/2, with a cell as the unit of length, so on the grid
+//
+//     i dψ/dt = height · ψ + (4ψ - the sum of ψ in the four neighbors),  and ψ = 0 in a wall.
+//
+// The 4ψ only turns the phase of the whole wave, which can't be observed, so it's left out.
+//
+// A step splits the rest into five parts that can each be solved exactly: the heights, and four
+// sets of links between neighbors, in which no cell has two links. Each part is a rotation, so a
+// step conserves probability and can't go unstable. Applying them forward and then backward makes
+// the step accurate to second order (De Raedt's product formula).
+import math
+import ./green { Green, Grid, Point, cell_at, cell_count, center_of }
+
+const step_time = 0.125
+const steps_per_moment = 4
+
+// How much time passes in one call of `advance`.
+pub const moment_time = step_time * F64(steps_per_moment)
+
+// A new wave is zero from this distance on, so none of it starts behind a wall that's further away.
+pub const packet_reach = 28.0
+
+// Rounding moves the total probability by about 1e-15 in a moment. More than this is a bug.
+const max_drift = 1e-10
+
+pub data Complex { re: F64, im: F64 }
+
+const zero = Complex { re: 0.0, im: 0.0 }
+
+fn polar(size: F64, angle: F64) -> Complex {
+  Complex { re: size * angle.cos(), im: size * angle.sin() }
+}
+
+fn Complex.times(self, other: Complex) -> Complex {
+  Complex { re: @re * other.re - @im * other.im, im: @re * other.im + @im * other.re }
+}
+
+fn Complex.squared_size(self) -> F64 { @re * @re + @im * @im }
+
+// Two neighboring cells, neither of them a wall. The wave only moves along links.
+data Link { first: Int, second: Int }
+
+// A green, in the form that a step needs.
+pub type Medium { link_sets: List<List<Link>>, phase_turns: Grid<Complex> }
+
+pub fn Medium.new(lawn: Green) -> Medium {
+  var link_sets = List.filled(4, List<Link>())
+  for row in 0..green.depth {
+    for column in 0..green.width {
+      first = cell_at(column, row)
+      if lawn.terrain[first] is :wall { continue }
+
+      // The rail keeps both of these on the grid.
+      right = cell_at(column + 1, row)
+      below = cell_at(column, row + 1)
+      if lawn.terrain[right] is not :wall {
+        link_sets[column % 2].push(Link { first, second: right })
+      }
+
+      if lawn.terrain[below] is not :wall {
+        link_sets[2 + row % 2].push(Link { first, second: below })
+      }
+    }
+  }
+
+  Medium { link_sets, phase_turns: lawn.terrain.map(terrain => phase_turn(terrain)) }
+}
+
+fn phase_turn(terrain: green.Terrain) -> Complex {
+  match terrain {
+    :wall => polar(1.0, 0.0)
+    :barrier(height) | :grass(height) => polar(1.0, -height * step_time)
+  }
+}
+
+// How a wave starts. `spread` is the standard deviation of its position along each axis.
+pub data Packet { center: Point, velocity: Point, spread: F64 }
+
+pub type Wave { pub readonly amplitudes: Grid<Complex> }
+
+// Returns a Gaussian wave packet, tapered to zero at `packet_reach`.
+pub fn Wave.new(packet: Packet, lawn: Green) -> Wave {
+  require packet.velocity.x.abs() < 2.0, packet.velocity.y.abs() < 2.0
+
+  // On a grid, wave number k travels at 2 sin k and not at 2k. Inverting that for each axis sends
+  // the wave where it was aimed.
+  wave_number = Point { x: (packet.velocity.x / 2.0).asin(), y: (packet.velocity.y / 2.0).asin() }
+  var ball = Wave {
+    amplitudes: List.filled_by(cell_count, cell => {
+      point = center_of(cell)
+      distance = point.distance_to(packet.center)
+      if distance >= packet_reach or lawn.terrain[cell] is :wall { return zero }
+      bell = (-(distance / (2.0 * packet.spread)).powi(2)).exp()
+      taper = 1.0 - (distance / packet_reach).powi(12)
+      polar(bell * taper, wave_number.x * point.x + wave_number.y * point.y)
+    }),
+  }
+
+  ball.rescale(ball.total())
+  ball
+}
+
+// The probability that the ball is in this cell.
+pub fn Wave.density(self, cell: Int) -> F64 { @amplitudes[cell].squared_size() }
+
+pub fn Wave.total(self) -> F64 {
+  math.sum_of(@amplitudes, amplitude => amplitude.squared_size())
+}
+
+// Moves the wave on by one moment.
+pub fn Wave.advance(edit self, medium: Medium) {
+  for _ in 0..steps_per_moment { step(edit @amplitudes, medium) }
+
+  // Rounding errors would add up without limit, so they're divided out. The test before that keeps
+  // the division from hiding a real leak.
+  total = @total()
+  if not total.is_near(1.0, max_drift) { panic("the wave's total probability changed") }
+  @rescale(total)
+}
+
+// Makes the total probability 1, given what it is now.
+fn Wave.rescale(edit self, total: F64) {
+  require total > 0.0
+
+  factor = 1.0 / total.sqrt()
+  for edit amplitude in @amplitudes {
+    amplitude = Complex { re: amplitude.re * factor, im: amplitude.im * factor }
+  }
+}
+
+fn step(edit amplitudes: [Complex], medium: Medium) {
+  for links in medium.link_sets { flow_for_half_step(edit amplitudes, links) }
+  for cell, turn in medium.phase_turns { amplitudes[cell] = amplitudes[cell].times(turn) }
+  for links in reverse medium.link_sets { flow_for_half_step(edit amplitudes, links) }
+}
+
+// Two cells by themselves have the exact solution a' = a cos t + i b sin t, and the same for b.
+fn flow_for_half_step(edit amplitudes: [Complex], links: [Link]) {
+  cos = (step_time / 2.0).cos()
+  sin = (step_time / 2.0).sin()
+  for link in links {
+    a = amplitudes[link.first]
+    b = amplitudes[link.second]
+    amplitudes[link.first] = Complex { re: cos * a.re - sin * b.im, im: cos * a.im + sin * b.re }
+    amplitudes[link.second] = Complex { re: cos * b.re - sin * a.im, im: cos * b.im + sin * a.re }
+  }
+}
