@@ -120,6 +120,32 @@ pub fn Wave.advance(edit self, medium: Medium) {
   @rescale(total)
 }
 
+pub fn Wave.probability_in_cup(self, lawn: Green) -> F64 {
+  var sum = 0.0
+  for cell, is_in_cup in lawn.is_in_cup {
+    if is_in_cup { sum += @density(cell) }
+  }
+
+  sum
+}
+
+// Keeps only the part of the wave that agrees with a measurement, and rescales it. That part must
+// hold some probability, as it does for any outcome whose odds weren't zero.
+pub fn Wave.collapse(edit self, lawn: Green, was_in_cup: Bool) {
+  claim every cell in 0..cell_count {
+    if lawn.is_in_cup[cell] != was_in_cup { @amplitudes[cell] == zero }
+  }
+
+  kept = math.sum_of_pairs(@amplitudes, lawn.is_in_cup, (amplitude, is_in_cup) => {
+    if is_in_cup == was_in_cup { amplitude.squared_size() } else { 0.0 }
+  })
+
+  @rescale(kept)
+  for cell in 0..cell_count {
+    if lawn.is_in_cup[cell] != was_in_cup { @amplitudes[cell] = zero }
+  }
+}
+
 // Makes the total probability 1, given what it is now.
 fn Wave.rescale(edit self, total: F64) {
   require total > 0.0

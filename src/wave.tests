@@ -115,3 +115,38 @@ test "steps conserve probability by themselves, with no rescaling" {
   for _ in 0..400 { step(edit ball.amplitudes, medium) }
   expect ball.total().is_near(1.0, 1e-12)
 }
+
+test "the probability in the cup is the Gaussian's share of that circle" {
+  lawn = green_with([])
+  ball = Wave.new(packet_at(120.0, (1.0, 0.0), 6.0), lawn)
+  expect ball.probability_in_cup(lawn).is_near(1.0 - (-100.0 / 72.0).exp(), 0.005)
+}
+
+test "a measurement empties one side of the rim, and scales the other evenly" {
+  was_in_cup = each(false, true)
+  lawn = green_with([])
+  before = rolled(packet_at(100.0, (1.5, 0.2), 6.0), lawn, 10.0)
+  in_cup = before.probability_in_cup(lawn)
+  scale = 1.0 / (if was_in_cup { in_cup } else { 1.0 - in_cup }).sqrt()
+
+  var after = copy before
+  after.collapse(lawn, was_in_cup)
+  expect after.total().is_near(1.0, 1e-13)
+  for cell, amplitude in before.amplitudes {
+    is_inside = center_of(cell).distance_to(Point { x: 120.0, y: 40.0 }) < 10.0
+    factor = if is_inside == was_in_cup { scale } else { 0.0 }
+    expect after.amplitudes[cell].re.is_near(amplitude.re * factor, 1e-14)
+    expect after.amplitudes[cell].im.is_near(amplitude.im * factor, 1e-14)
+  }
+}
+
+test "the total stays 1 through a long run with many misses" {
+  lawn = obstacle_course()
+  medium = Medium.new(lawn)
+  var ball = Wave.new(packet_at(30.0, (1.6, 0.3), 4.0), lawn)
+  for moment in 0..2000 {
+    ball.advance(medium)
+    if moment % 7 == 0 { ball.collapse(lawn, was_in_cup: false) }
+    expect ball.mean(_ => 1.0).is_near(1.0, 1e-13)
+  }
+}
