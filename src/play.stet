@@ -1,0 +1,121 @@
+// One hole as it's played. This module knows nothing about the screen.
+import ./course { Hole }
+import ./green { Green }
+import ./odds { Odds }
+import ./shot { Adjustment, Shot }
+import ./wave { Medium, Wave }
+
+pub type Phase = aiming | rolling | paused | sunk
+
+pub data Measurement { chance: Odds, is_hit: Bool }
+
+pub type Play {
+  pub readonly hole: Hole,
+  // These two are large and seldom change, and the view copies a Play at every event.
+  pub readonly lawn: Frozen<Green>,
+  medium: Frozen<Medium>,
+  pub readonly shot: Shot,
+  // While the student aims, this is the wave that a putt would start.
+  pub readonly ball: Wave,
+  pub readonly phase: Phase = :aiming,
+  pub readonly strokes: Int = 0,
+  // The latest measurement of this putt.
+  pub readonly measured: Measurement? = none,
+}
+
+pub fn Play.new(hole: Hole) -> Play {
+  lawn = hole.green()
+  shot = Shot {}
+  Play {
+    hole,
+    medium: Frozen.of(Medium.new(lawn)),
+    shot,
+    ball: Wave.new(shot.packet(hole.tee), lawn),
+    lawn: Frozen.of(lawn),
+  }
+}
+
+// The odds on the meter. They aren't stored, so they can't fall behind the wave.
+pub fn Play.chance(self) -> Odds { odds.nearest(@ball.probability_in_cup(@lawn.value)) }
+
+pub fn Play.is_under_way(self) -> Bool { @phase is :rolling | :paused }
+
+pub fn Play.adjust(edit self, adjustment: Adjustment) {
+  claim @strokes == old @strokes
+
+  if @phase is not :aiming { return }
+  @shot.adjust(adjustment)
+  @return_to_tee()
+}
+
+// Gives up this putt, and keeps its settings.
+pub fn Play.return_to_tee(edit self) {
+  claim @strokes == old @strokes
+
+  if @phase is :sunk { return }
+  @ball = Wave.new(@shot.packet(@hole.tee), @lawn.value)
+  @phase = :aiming
+  @measured = none
+}
+
+// Putts, or lets a paused wave go on.
+pub fn Play.roll(edit self) {
+  claim @strokes == old @strokes
+
+  if @phase is :aiming | :paused { @phase = :rolling }
+}
+
+pub fn Play.pause(edit self) {
+  claim @strokes == old @strokes
+
+  if @phase is :rolling { @phase = :paused }
+}
+
+// Lets a moment pass on the clock.
+pub fn Play.tick(edit self) {
+  claim @strokes == old @strokes
+  claim if old @phase is not :rolling { identical(self, old self) }
+
+  if @phase is :rolling { @advance() }
+}
+
+// Moves the wave on by one moment, and holds it there.
+pub fn Play.step(edit self) {
+  claim @strokes == old @strokes
+
+  if not @is_under_way() { return }
+  @phase = :paused
+  @advance()
+}
+
+fn Play.advance(edit self) { @ball.advance(@medium.value) }
+
+// Spends a stroke to ask whether the ball is in the cup.
+pub fn Play.measure(edit self) {
+  claim if old @phase is :aiming | :sunk { identical(self, old self) }
+  claim if old @phase is :rolling | :paused {
+    @strokes == old @strokes + 1 and Random.below.calls.size == 1
+  }
+
+  // One of 10,000 tickets is drawn, and the meter says how many of them sink the ball.
+  claim every Random.below(tickets) returned ticket {
+    tickets == 10_000
+      and @phase == if ticket < (old self).chance() { :sunk } else { old @phase }
+      and @measured == Measurement { chance: (old self).chance(), is_hit: @phase is :sunk }
+  }
+
+  // A miss leaves nothing in the cup.
+  claim if @is_under_way() {
+    every cell in 0..green.cell_count {
+      if @lawn.is_in_cup[cell] { @ball.amplitudes[cell] == wave.Complex { re: 0.0, im: 0.0 } }
+    }
+  }
+
+  if not @is_under_way() { return }
+  chance = @chance()
+  is_hit = odds.draw(chance)
+  @strokes += 1
+  @measured = Measurement { chance, is_hit }
+  @ball.collapse(@lawn.value, was_in_cup: is_hit)
+  if is_hit { @phase = :sunk }
+}

@@ -1,0 +1,99 @@
+import ./course
+
+const losing_ticket = 9999
+
+// Returns a putt on the open green that's just reaching the cup.
+fn near_the_cup() -> Play {
+  var play = Play.new(course.open_green)
+  play.roll()
+  for _ in 0..140 { play.tick() }
+  play
+}
+
+test "the last winning ticket sinks the ball, which finishes the hole" {
+  var play = near_the_cup()
+  chance = play.chance()
+  expect 1000 < chance < 9000
+
+  Random.below.answer_next(chance - 1)
+  play.measure()
+  expect play.phase is :sunk and play.strokes == 1 and play.chance() == 10_000
+
+  sunk = copy play
+  play.roll()
+  play.tick()
+  play.step()
+  play.measure()
+  play.return_to_tee()
+  expect play == sunk
+}
+
+test "the first losing ticket empties the cup, and the rest rolls on into it" {
+  var play = near_the_cup()
+  Random.below.answer_next(play.chance())
+  play.measure()
+  expect play.phase is :rolling and play.strokes == 1
+  expect play.chance() == 0 and play.ball.total().is_near(1.0, 1e-13)
+
+  for _ in 0..20 { play.tick() }
+  expect play.chance() > 500
+}
+
+test "measuring twice in one instant can't hit, but costs a stroke" {
+  var play = near_the_cup()
+  play.pause()
+  Random.below.answer_next(losing_ticket)
+  play.measure()
+  Random.below.answer_next(0)
+  play.measure()
+  expect play.phase is :paused and play.strokes == 2
+}
+
+test "a step is the same moment that a tick would have been" {
+  var ticked = near_the_cup(), stepped = copy ticked
+  ticked.tick()
+  stepped.step()
+  stepped.tick()
+  expect stepped.phase is :paused and stepped.ball == ticked.ball
+}
+
+test "settings change only at the tee, and going back there keeps them and the strokes" {
+  var play = Play.new(course.open_green)
+  play.adjust(:wider)
+  at_tee = copy play.ball
+  play.roll()
+  play.tick()
+  play.adjust(:wider)
+  play.measure()
+  play.return_to_tee()
+  expect play.phase is :aiming and play.shot.spread == 7 and play.ball == at_tee
+  expect play.strokes == 1 and play.measured is none
+}
+
+type Action = adjust(Adjustment) | roll | pause | wait | step | measure | return_to_tee
+type Actions = List<Action> where it.size <= 12
+
+test "whatever the student does, the wave is whole and the meter is right" (actions: Actions) {
+  var play = near_the_cup()
+  for action in actions {
+    match action {
+      :adjust(adjustment) => play.adjust(adjustment)
+      :roll => play.roll()
+      :pause => play.pause()
+      :wait => for _ in 0..5 { play.tick() }
+      :step => play.step()
+      :measure => play.measure()
+      :return_to_tee => play.return_to_tee()
+    }
+
+    var total = 0.0, in_cup = 0.0
+    for cell, amplitude in play.ball.amplitudes {
+      density = amplitude.re.powi(2) + amplitude.im.powi(2)
+      total += density
+      if (F64(cell % 160) - 111.5).hypot(F64(cell / 160) - 39.5) < 12.0 { in_cup += density }
+    }
+
+    expect total.is_near(1.0, 1e-12)
+    expect (F64(play.chance()) / 10_000.0).is_near(in_cup, 0.0000501)
+  }
+}
