@@ -6,7 +6,8 @@ import io
 import screen_io { ScreenIo }
 import terminal
 import extra/term_ui as ui
-import ./green { Green }
+import ./course
+import ./play { Play }
 import ./view
 
 // Mini golf in which the ball is a quantum wave.
@@ -16,10 +17,11 @@ data Options is cli.Cli {}
 const time_to_stop = 5s
 
 // Takes over the terminal, runs the view until it ends, and then puts the terminal back.
-fn run_on_screen(edit lawn: Green) -> ui.Ending {
+fn run_on_screen(edit play: Play) -> ui.Ending {
+  options = ui.Options { uses_mouse: false }
   (ending, received) = terminal.full_screen(time_to_stop, screen => with ScreenIo = screen.io() {
-    ui.run(edit lawn, (edit draft, edit provider) => with ui.View = edit provider {
-      view.show(draft)
+    ui.run(edit play, options, (edit draft, edit provider) => with ui.View = edit provider {
+      view.show(edit draft)
     })
   })
 
@@ -30,8 +32,8 @@ fn run_on_screen(edit lawn: Green) -> ui.Ending {
 
 fn main() -> u8 {
   _ = cli.read<Options>("quantum-golf") catch e { return cli.report(e) }
-  var lawn = Green.new([], green.circle(120.0, 40.0, 10.0))
-  ending = run_on_screen(edit lawn) catch e {
+  var play = Play.new(course.open_green)
+  ending = run_on_screen(edit play) catch e {
     return io.report(1, "quantum-golf: can't use the terminal: {e}")
   }
 

@@ -1,31 +1,14 @@
-// Draws the green. Each character is two pixels, one above the other, so pixels are about square.
+// Draws the green and the wave. Each character is two pixels, one above the other, so pixels are
+// about square.
+import math
 import extra/tui { Frame, Style }
-import ./green { Green, cell_at }
+import ./green { Green, Point, cell_at }
+import ./palette { Glow, Pixel, Surface }
+import ./play { Play }
+import ./wave { Wave }
 
 // The green is stretched to fill the frame, but by no more than this, so the cup stays roundish.
 const max_stretch = 1.5
-
-// What a pixel shows. If it covers several cells, the latest case here wins, so that a thin barrier
-// or the cup's rim doesn't vanish in a small window.
-type Surface = grass | cup | rim | barrier | wall
-
-data Rgb { red: F64, green: F64, blue: F64 }
-
-fn rgb(red: Int, green: Int, blue: Int) -> Rgb {
-  Rgb { red: F64(red), green: F64(green), blue: F64(blue) }
-}
-
-fn Rgb.color(self) -> tui.Color { :rgb(channel(@red), channel(@green), channel(@blue)) }
-
-fn channel(value: F64) -> u8 { u8(value.round().to_int_clamped(0, 255)) }
-
-table surface_color(surface: Surface) -> Rgb {
-  :grass   => rgb(8, 40, 28)
-  :cup     => rgb(0, 0, 0)
-  :rim     => rgb(255, 95, 95)
-  :barrier => rgb(175, 95, 215)
-  :wall    => rgb(128, 128, 128)
-}
 
 // The size of the picture, in pixels.
 data Viewport { columns: Int, rows: Int }
@@ -76,15 +59,82 @@ fn surface_under(lawn: Green, viewport: Viewport, x: Int, y: Int) -> Surface {
   shown
 }
 
-pub fn draw(edit frame: Frame, lawn: Green) {
+// Blends the four cells around a point, so the wave is smooth in a large window.
+fn density_at(ball: Wave, point: Point) -> F64 {
+  (column, right_share) = between_cells(point.x, green.width)
+  (row, lower_share) = between_cells(point.y, green.depth)
+  upper = cell_at(column, row)
+  lower = cell_at(column, row + 1)
+  blend(
+    blend(ball.density(upper), ball.density(upper + 1), right_share),
+    blend(ball.density(lower), ball.density(lower + 1), right_share),
+    lower_share,
+  )
+}
+
+// Returns the cell whose center comes before a position, and how far it is to the next center.
+fn between_cells(position: F64, cells: Int) -> (Int, F64) {
+  before = (position - 0.5).floor().to_int_clamped(0, cells - 2)
+  (before, position - 0.5 - F64(before))
+}
+
+fn blend(from: F64, to: F64, share: F64) -> F64 { from + (to - from) * share }
+
+// The density where the ball is likely to be. Brightness is relative to this, so that a wave that
+// has spread is still easy to see. Unlike the peak, it doesn't jump from moment to moment.
+fn typical_density(ball: Wave) -> F64 {
+  math.sum_of(ball.amplitudes, amplitude => amplitude.squared_size().powi(2))
+}
+
+// The square root brings out faint fringes beside a bright reflection.
+fn glow(density: F64, typical: F64) -> Glow {
+  brightness = (0.85 * (max(density, 0.0) / typical).sqrt()).tanh()
+  (brightness * F64(palette.brightest)).round().to_int_clamped(0, palette.brightest)
+}
+
+// Returns the picture's pixels, as a list of rows.
+fn pixels_of(play: Play, viewport: Viewport) -> List<List<Pixel>> {
+  x_scale = F64(viewport.columns) / F64(green.width)
+  y_scale = F64(viewport.rows) / F64(green.depth)
+  typical = typical_density(play.ball)
+  var pixels = List.filled_by(viewport.rows, y => List.filled_by(viewport.columns, x => {
+    center = Point { x: (F64(x) + 0.5) / x_scale, y: (F64(y) + 0.5) / y_scale }
+    Pixel {
+      surface: surface_under(play.lawn.value, viewport, x, y),
+      glow: glow(density_at(play.ball, center), typical),
+    }
+  }))
+
+  if play.phase is :aiming {
+    for dot in aim_line(play) {
+      x = (dot.x * x_scale).floor().to_int_clamped()
+      y = (dot.y * y_scale).floor().to_int_clamped()
+      if 0 <= x < viewport.columns and 0 <= y < viewport.rows { pixels[y][x].surface = :aim }
+    }
+  }
+
+  pixels
+}
+
+pub fn draw(edit frame: Frame, play: Play) {
   viewport = Viewport.fitting(frame)
+  pixels = pixels_of(play, viewport)
   left = (frame.columns - viewport.columns) / 2
   top = (frame.rows - viewport.rows / 2) / 2
   for row in 0..viewport.rows / 2 {
     for x in 0..viewport.columns {
-      upper = surface_color(surface_under(lawn, viewport, x, 2 * row))
-      lower = surface_color(surface_under(lawn, viewport, x, 2 * row + 1))
+      upper = pixels[2 * row][x]
+      lower = pixels[2 * row + 1][x]
       frame.put(left + x, top + row, "▀", Style { color: upper.color(), background: lower.color() })
     }
   }
+}
+
+// Where the middle of the wave would be at even intervals, if nothing were in its way.
+fn aim_line(play: Play) -> List<Point> {
+  velocity = play.shot.velocity()
+  List.filled_by(9, dot => {
+    time = 4.0 * F64(dot)
+    Point { x: play.hole.tee.x + velocity.x * time, y: play.hole.tee.y + velocity.y * time }
+  })
 }

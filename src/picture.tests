@@ -1,3 +1,4 @@
+import ./course
 import ./green { circle, rectangle }
 
 type Pixels = Int where 1 <= it <= 500
@@ -29,4 +30,32 @@ test "the green fills an ordinary window, and isn't stretched far in an odd one"
   expect Viewport.fitting(Frame.new((120, 35))) == Viewport { columns: 120, rows: 70 }
   expect Viewport.fitting(Frame.new((300, 10))) == Viewport { columns: 60, rows: 20 }
   expect Viewport.fitting(Frame.new((40, 100))) == Viewport { columns: 40, rows: 30 }
+}
+
+test "the wave is brightest at the tee, and dark far from it" {
+  play = Play.new(course.open_green)
+  glows = pixels_of(play, Viewport { columns: 80, rows: 40 })[20].map(pixel => pixel.glow)
+  expect glows.max() == glows[16] and glows[16] > 36
+  expect glows[16] > glows[20] > glows[24] > glows[30] == 0
+}
+
+test "the aim line shows the direction, until the putt" {
+  viewport = Viewport { columns: 80, rows: 40 }
+  var play = Play.new(course.open_green)
+  expect pixels_of(play, viewport)[20][17..].count(pixel => pixel.surface is :aim) == 8
+  for _ in 0..45 { play.adjust(:turn_left) }
+  expect pixels_of(play, viewport)[..20].count(row => row[16].surface is :aim) == 8
+
+  play.roll()
+  expect pixels_of(play, viewport).all(row => row.all(pixel => pixel.surface is not :aim))
+}
+
+test "any window can be drawn, with the aim running off the green" {
+  var play = Play.new(course.open_green)
+  for _ in 0..each(45, 90, 135) { play.adjust(:turn_left) }
+  for _ in 0..4 { play.adjust(:harder) }
+  var frame = Frame.new(each((0, 0), (1, 1), (7, 50), (80, 19), (301, 77)))
+  draw(edit frame, play)
+  viewport = Viewport.fitting(frame)
+  expect frame.text().count("▀") == viewport.columns * viewport.rows / 2
 }

@@ -1,8 +1,57 @@
 // A Session runs the view with no terminal.
+import ./course
 
-test "the green fills the screen between the title and the keys" {
-  lawn = Green.new([], green.circle(120.0, 40.0, 10.0))
-  var session = ui.Session.new((80, 24))
-  screen = session.render((edit provider) => with ui.View = edit provider { show(lawn) }).text()
-  expect screen.count("▀") == 80 * 22 and screen.contains("quit")
+const up = "\x1b[A"
+const down = "\x1b[B"
+const right = "\x1b[C"
+const left = "\x1b[D"
+
+type Student { session: ui.Session, play: Play }
+
+fn Student.new() -> Student {
+  Student { session: ui.Session.new((80, 24)), play: Play.new(course.open_green) }
+}
+
+fn Student.look(edit self) -> Text {
+  @session.render((edit provider) => with ui.View = edit provider { show(edit @play) }).text()
+}
+
+fn Student.press(edit self, keys: Str) {
+  @session.send_keys(keys)
+  _ = @look()
+}
+
+fn Student.wait(edit self, ticks: Int) {
+  for _ in 0..ticks {
+    @session.advance(tick)
+    _ = @look()
+  }
+}
+
+test "single keys set the aim, strength and spread" {
+  var student = Student.new()
+  expect student.look().contains("Aim 0°  Strength 5  Spread 6")
+  student.press("{left}{left}{up}+=")
+  expect student.look().contains("Aim 4°  Strength 6  Spread 8")
+  student.press("{right}{right}{right}{down}{down}-")
+  expect student.look().contains("Aim -2°  Strength 4  Spread 7")
+}
+
+test "the wave moves only while it rolls, or by one moment for each step" {
+  var student = Student.new(), expected = Play.new(course.open_green)
+  student.wait(3)
+  expect student.play.ball == expected.ball
+
+  student.press(" ")
+  student.wait(3)
+  student.press(" ")
+  student.wait(3)
+  student.press("..")
+  student.wait(3)
+  expected.roll()
+  for _ in 0..5 { expected.tick() }
+  expect student.play.ball == expected.ball and student.look().contains("Space resume")
+
+  student.press("r")
+  expect student.look().contains("Space putt")
 }

@@ -37,7 +37,7 @@ fn Complex.times(self, other: Complex) -> Complex {
   Complex { re: @re * other.re - @im * other.im, im: @re * other.im + @im * other.re }
 }
 
-fn Complex.squared_size(self) -> F64 { @re * @re + @im * @im }
+pub fn Complex.squared_size(self) -> F64 { @re * @re + @im * @im }
 
 // Two neighboring cells, neither of them a wall. The wave only moves along links.
 data Link { first: Int, second: Int }
