@@ -8,7 +8,7 @@ import terminal
 import extra/term_ui as ui
 import ./course
 import ./play { Play }
-import ./view
+import ./view { App }
 
 // Mini golf in which the ball is a quantum wave.
 data Options is cli.Cli {}
@@ -17,10 +17,10 @@ data Options is cli.Cli {}
 const time_to_stop = 5s
 
 // Takes over the terminal, runs the view until it ends, and then puts the terminal back.
-fn run_on_screen(edit play: Play) -> ui.Ending {
+fn run_on_screen(edit app: App) -> ui.Ending {
   options = ui.Options { uses_mouse: false }
   (ending, received) = terminal.full_screen(time_to_stop, screen => with ScreenIo = screen.io() {
-    ui.run(edit play, options, (edit draft, edit provider) => with ui.View = edit provider {
+    ui.run(edit app, options, (edit draft, edit provider) => with ui.View = edit provider {
       view.show(edit draft)
     })
   })
@@ -32,8 +32,8 @@ fn run_on_screen(edit play: Play) -> ui.Ending {
 
 fn main() -> u8 {
   _ = cli.read<Options>("quantum-golf") catch e { return cli.report(e) }
-  var play = Play.new(course.open_green)
-  ending = run_on_screen(edit play) catch e {
+  var app = App.new(Play.new(course.open_green))
+  ending = run_on_screen(edit app) catch e {
     return io.report(1, "quantum-golf: can't use the terminal: {e}")
   }
 

@@ -19,6 +19,8 @@ pub type Play {
   pub readonly ball: Wave,
   pub readonly phase: Phase = :aiming,
   pub readonly strokes: Int = 0,
+  // The best odds that this putt has had while it rolled.
+  pub readonly peak: Odds = 0,
   // The latest measurement of this putt.
   pub readonly measured: Measurement? = none,
 }
@@ -55,6 +57,7 @@ pub fn Play.return_to_tee(edit self) {
   if @phase is :sunk { return }
   @ball = Wave.new(@shot.packet(@hole.tee), @lawn.value)
   @phase = :aiming
+  @peak = 0
   @measured = none
 }
 
@@ -88,7 +91,10 @@ pub fn Play.step(edit self) {
   @advance()
 }
 
-fn Play.advance(edit self) { @ball.advance(@medium.value) }
+fn Play.advance(edit self) {
+  @ball.advance(@medium.value)
+  @peak = max(@peak, @chance())
+}
 
 // Spends a stroke to ask whether the ball is in the cup.
 pub fn Play.measure(edit self) {

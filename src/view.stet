@@ -1,6 +1,8 @@
 // What the screen shows, and what each key does.
 import extra/term_ui as ui
 import extra/tui { Run, Style }
+import ./meter
+import ./odds
 import ./picture
 import ./play { Phase, Play }
 import ./shot { Adjustment }
@@ -20,16 +22,41 @@ const adjustment_keys: List<(tui.Key, Adjustment)> = [
   (:char('-'), :narrower),
 ]
 
+pub type App { play: Play, last_tick: Tick? = none }
+
+type Tick { time: Duration, before: Frozen<Play> }
+
+pub fn App.new(play: Play) -> App { App { play } }
+
 // This runs again after every key or timer, so change the state only inside a handler, such as
 // `if ui.is_pressed(…)` or `if ui.every(…)`.
-pub fn show(edit play: Play) {
-  handle_keys(edit play)
-  if play.phase is :rolling and ui.every("tick", tick) { play.tick() }
+pub fn show(edit app: App) {
+  keep_time(edit app)
+  handle_keys(edit app.play)
 
+  play = app.play
   header(play)
   ui.canvas((edit frame) => picture.draw(edit frame, play))
-  ui.column(height: :fixed(2), () => ui.text(play.hole.note))
+  meter.show(play.chance(), play.peak)
+  ui.column(height: :fixed(2), () => commentary(play))
   key_hints(hints(play.phase))
+}
+
+// If a tick and a key fall due together, term_ui delivers the tick first and paints only after
+// both. The key would then measure at odds that were never on the screen, so that tick is undone.
+fn keep_time(edit app: App) {
+  if app.play.phase is :rolling and ui.every("tick", tick) {
+    app.last_tick = Tick { time: ui.elapsed(), before: Frozen.of(app.play) }
+    app.play.tick()
+  }
+
+  ui.intercept_keys(_ => {
+    if app.last_tick.take() is some(last) and last.time == ui.elapsed() {
+      app.play = last.before.value
+    }
+
+    false
+  })
 }
 
 fn handle_keys(edit play: Play) {
@@ -42,6 +69,7 @@ fn handle_keys(edit play: Play) {
   }
 
   if ui.is_pressed(:char('.')) { play.step() }
+  if ui.is_pressed(:char('m')) { play.measure() }
   if ui.is_pressed(:char('r')) { play.return_to_tee() }
   if ui.is_pressed(:char('q')) { ui.quit() }
 }
@@ -55,11 +83,23 @@ fn header(play: Play) {
   })
 }
 
+fn commentary(play: Play) {
+  measured = play.measured else return ui.text(play.hole.note)
+  chance = odds.percent(measured.chance)
+  if measured.is_hit {
+    ui.label("In the hole! You measured at {chance}.", style: Style { color: :green, bold: true })
+    ui.label("That took {play.strokes.with_noun("stroke", "strokes")}.")
+  } else {
+    ui.label("Miss. You measured at {chance}.", style: Style { color: :red, bold: true })
+    ui.label("That emptied the cup and scaled the rest of the wave back up to 100%.")
+  }
+}
+
 // Each hint is a key and what it does.
 table hints(phase: Phase) -> List<Text> {
   :aiming  => ["←→ aim", "↑↓ strength", "-+ spread", "Space putt", "q quit"]
-  :rolling => ["Space pause", ". step", "r re-tee", "q quit"]
-  :paused  => ["Space resume", ". step", "r re-tee", "q quit"]
+  :rolling => ["m measure", "Space pause", ". step", "r re-tee", "q quit"]
+  :paused  => ["m measure", "Space resume", ". step", "r re-tee", "q quit"]
   :sunk    => ["q quit"]
 }
 

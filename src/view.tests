@@ -6,17 +6,18 @@ const down = "\x1b[B"
 const right = "\x1b[C"
 const left = "\x1b[D"
 
-type Student { session: ui.Session, play: Play }
+type Student { session: ui.Session, app: App }
 
 fn Student.new() -> Student {
-  Student { session: ui.Session.new((80, 24)), play: Play.new(course.open_green) }
+  Student { session: ui.Session.new((80, 24)), app: App.new(Play.new(course.open_green)) }
 }
 
 fn Student.look(edit self) -> Text {
-  @session.render((edit provider) => with ui.View = edit provider { show(edit @play) }).text()
+  @session.render((edit provider) => with ui.View = edit provider { show(edit @app) }).text()
 }
 
 fn Student.press(edit self, keys: Str) {
+  @session.advance(1ms)
   @session.send_keys(keys)
   _ = @look()
 }
@@ -40,7 +41,7 @@ test "single keys set the aim, strength and spread" {
 test "the wave moves only while it rolls, or by one moment for each step" {
   var student = Student.new(), expected = Play.new(course.open_green)
   student.wait(3)
-  expect student.play.ball == expected.ball
+  expect student.app.play.ball == expected.ball
 
   student.press(" ")
   student.wait(3)
@@ -50,8 +51,50 @@ test "the wave moves only while it rolls, or by one moment for each step" {
   student.wait(3)
   expected.roll()
   for _ in 0..5 { expected.tick() }
-  expect student.play.ball == expected.ball and student.look().contains("Space resume")
+  expect student.app.play.ball == expected.ball and student.look().contains("Space resume")
 
   student.press("r")
   expect student.look().contains("Space putt")
+}
+
+// Returns the odds on the meter, as they're written.
+fn meter_text(screen: Str) -> Text {
+  (_, some(rest)) = screen.cut_text("In the cup") else panic("there's no meter")
+  rest.words().first() else panic("the meter is blank")
+}
+
+test "a measurement is decided by the number on the screen" {
+  var student = Student.new()
+  student.press(" ")
+  student.wait(120)
+  shown = meter_text(student.look())
+  winning_tickets = shown.replace(".", "").trim_suffix("%").to_int() else panic("not a number")
+  expect winning_tickets > 1000
+
+  is_lucky = each(true, false)
+  Random.below.answer_next(if is_lucky { winning_tickets - 1 } else { winning_tickets })
+
+  // A tick that's due hasn't been shown, so it mustn't come before the key.
+  student.session.advance(each(0ms, tick))
+  student.press("m")
+  screen = student.look()
+  expect screen.contains("You measured at {shown}.") and screen.contains("Strokes 1")
+  expect screen.contains(if is_lucky { "In the hole!" } else { "Miss." })
+}
+
+test "after a miss the meter reads zero, and remembers the peak" {
+  var student = Student.new()
+  student.press(" ")
+  student.wait(120)
+  student.press(" ")
+  shown = meter_text(student.look())
+  Random.below.answer_next(9999)
+  student.press("m")
+  expect meter_text(student.look()) == "0.00%" and student.look().contains("peak  {shown}")
+}
+
+test "measuring on the tee does nothing" {
+  var student = Student.new()
+  student.press("m")
+  expect student.look().contains("Strokes 0") and Random.below.calls.is_empty()
 }
