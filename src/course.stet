@@ -1,23 +1,73 @@
 // The holes.
-import ./green { Circle, Feature, Green, Point, circle }
+import ./green { Circle, Feature, Green, Point, circle, rectangle }
 
 pub data Hole {
   name: Text,
+  // Enough strokes, on average, for someone who finds a good putt and measures at its peak.
   par: Int,
   // What the hole teaches. It has to fit on two rows of 80 columns.
   note: Text,
-  tee: Point,
+  tee: Point = Point { x: 32.0, y: 40.0 },
   cup: Circle,
   features: List<Feature> = [],
 }
 
 pub fn Hole.green(self) -> Green { Green.new(@features, @cup) }
 
+pub const holes = [open_green, bank_shot, narrow_gap, tunnel, echo_chamber, crystal]
+
+// A strip that runs from rail to rail.
+fn fence(left: F64, right: F64) -> green.Rectangle { rectangle(left, 0.0, right, F64(green.depth)) }
+
 pub const open_green = Hole {
   name: "Open Green",
   par: 2,
   note: "The tighter the ball starts, the less certain its momentum, so the faster it spreads. "
-    + "Putt wide and hard, and measure when the meter peaks.",
-  tee: Point { x: 32.0, y: 40.0 },
+    + "Putt hard, and measure when the meter peaks.",
   cup: circle(112.0, 40.0, 12.0),
+}
+
+pub const bank_shot = Hole {
+  name: "Bank Shot",
+  par: 2,
+  note: "A wave banks off a wall like a ball. As it does, it overlaps its own reflection and "
+    + "forms stripes half a wavelength apart. Aim at the top rail.",
+  cup: circle(116.0, 40.0, 13.0),
+  features: [:wall(rectangle(72.0, 32.0, 78.0, 80.0))],
+}
+
+pub const narrow_gap = Hole {
+  name: "Narrow Gap",
+  par: 3,
+  note: "A wave fans out behind a gap: diffraction. A harder putt has a shorter wavelength and "
+    + "fans out less, and a tighter ball fits through better.",
+  cup: circle(102.0, 40.0, 12.0),
+  features: [:wall(rectangle(62.0, 0.0, 66.0, 34.0)), :wall(rectangle(62.0, 46.0, 66.0, 80.0))],
+}
+
+pub const tunnel = Hole {
+  name: "The Tunnel",
+  par: 4,
+  note: "No ordinary ball could climb the purple barrier, even at full strength. A wave leaks "
+    + "through it, and the more energy it has, the more gets across.",
+  cup: circle(98.0, 40.0, 14.0),
+  features: [:barrier(fence(68.0, 70.0), 1.2)],
+}
+
+pub const echo_chamber = Hole {
+  name: "Echo Chamber",
+  par: 3,
+  note: "Two barriers can pass more than one would. At the right strength their echoes cancel: "
+    + "resonant tunneling. Harder isn't always better.",
+  cup: circle(100.0, 40.0, 14.0),
+  features: [:barrier(fence(67.0, 68.0), 1.4), :barrier(fence(70.0, 71.0), 1.4)],
+}
+
+pub const crystal = Hole {
+  name: "The Crystal",
+  par: 3,
+  note: "Evenly spaced ridges turn back the wavelengths whose echoes add up, and let others by. "
+    + "That's a band gap. Compare strength 5 with 7 or 8.",
+  cup: circle(118.0, 40.0, 14.0),
+  features: [62.0, 68.0, 74.0, 80.0, 86.0, 92.0].map(x => Feature.barrier(fence(x, x + 2.0), 0.4)),
 }

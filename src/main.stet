@@ -6,8 +6,6 @@ import io
 import screen_io { ScreenIo }
 import terminal
 import extra/term_ui as ui
-import ./course
-import ./play { Play }
 import ./view { App }
 
 // Mini golf in which the ball is a quantum wave.
@@ -32,7 +30,7 @@ fn run_on_screen(edit app: App) -> ui.Ending {
 
 fn main() -> u8 {
   _ = cli.read<Options>("quantum-golf") catch e { return cli.report(e) }
-  var app = App.new(Play.new(course.open_green))
+  var app = App.new()
   ending = run_on_screen(edit app) catch e {
     return io.report(1, "quantum-golf: can't use the terminal: {e}")
   }

@@ -25,7 +25,10 @@ pub type Play {
   pub readonly measured: Measurement? = none,
 }
 
-pub fn Play.new(hole: Hole) -> Play {
+// `strokes` is how many have already been spent on this hole.
+pub fn Play.new(hole: Hole, strokes: Int = 0) -> Play {
+  claim result.strokes == strokes and result.phase is :aiming
+
   lawn = hole.green()
   shot = Shot {}
   Play {
@@ -34,6 +37,7 @@ pub fn Play.new(hole: Hole) -> Play {
     shot,
     ball: Wave.new(shot.packet(hole.tee), lawn),
     lawn: Frozen.of(lawn),
+    strokes,
   }
 }
 

@@ -1,6 +1,8 @@
 // What the screen shows, and what each key does.
 import extra/term_ui as ui
 import extra/tui { Run, Style }
+import ./course
+import ./game { Game }
 import ./meter
 import ./odds
 import ./picture
@@ -22,20 +24,21 @@ const adjustment_keys: List<(tui.Key, Adjustment)> = [
   (:char('-'), :narrower),
 ]
 
-pub type App { play: Play, last_tick: Tick? = none }
+pub type App { game: Game, last_tick: Tick? = none }
 
 type Tick { time: Duration, before: Frozen<Play> }
 
-pub fn App.new(play: Play) -> App { App { play } }
+pub fn App.new() -> App { App { game: Game.new() } }
 
 // This runs again after every key or timer, so change the state only inside a handler, such as
 // `if ui.is_pressed(…)` or `if ui.every(…)`.
 pub fn show(edit app: App) {
   keep_time(edit app)
-  handle_keys(edit app.play)
+  handle_play_keys(edit app.game.play)
+  handle_course_keys(edit app.game)
 
-  play = app.play
-  header(play)
+  play = app.game.play
+  header(play, app.game.index)
   ui.canvas((edit frame) => picture.draw(edit frame, play))
   meter.show(play.chance(), play.peak)
   ui.column(height: :fixed(2), () => commentary(play))
@@ -45,21 +48,21 @@ pub fn show(edit app: App) {
 // If a tick and a key fall due together, term_ui delivers the tick first and paints only after
 // both. The key would then measure at odds that were never on the screen, so that tick is undone.
 fn keep_time(edit app: App) {
-  if app.play.phase is :rolling and ui.every("tick", tick) {
-    app.last_tick = Tick { time: ui.elapsed(), before: Frozen.of(app.play) }
-    app.play.tick()
+  if app.game.play.phase is :rolling and ui.every("tick", tick) {
+    app.last_tick = Tick { time: ui.elapsed(), before: Frozen.of(app.game.play) }
+    app.game.play.tick()
   }
 
   ui.intercept_keys(_ => {
     if app.last_tick.take() is some(last) and last.time == ui.elapsed() {
-      app.play = last.before.value
+      app.game.play = last.before.value
     }
 
     false
   })
 }
 
-fn handle_keys(edit play: Play) {
+fn handle_play_keys(edit play: Play) {
   for (key, adjustment) in adjustment_keys {
     if ui.is_pressed(key) { play.adjust(adjustment) }
   }
@@ -71,12 +74,23 @@ fn handle_keys(edit play: Play) {
   if ui.is_pressed(:char('.')) { play.step() }
   if ui.is_pressed(:char('m')) { play.measure() }
   if ui.is_pressed(:char('r')) { play.return_to_tee() }
+}
+
+fn handle_course_keys(edit game: Game) {
+  for index in 0..course.holes.size {
+    if ui.is_pressed(:char(Char(u8('1' + index)))) { game.go_to(index) }
+  }
+
+  if game.play.phase is :sunk and ui.is_pressed(:enter) {
+    if game.next_unfinished() is some(index) { game.go_to(index) }
+  }
+
   if ui.is_pressed(:char('q')) { ui.quit() }
 }
 
-fn header(play: Play) {
+fn header(play: Play, index: Int) {
   ui.row(gap: 2, () => {
-    ui.label(play.hole.name, style: bold)
+    ui.label("{index + 1}. {play.hole.name}", style: bold)
     ui.label("Par {play.hole.par}  Strokes {play.strokes}")
     settings = "Aim {play.shot.aim}°  Strength {play.shot.strength}  Spread {play.shot.spread}"
     ui.label(settings, style: Style { dim: play.phase is not :aiming }, align: :right, width: :fill)
@@ -97,10 +111,10 @@ fn commentary(play: Play) {
 
 // Each hint is a key and what it does.
 table hints(phase: Phase) -> List<Text> {
-  :aiming  => ["←→ aim", "↑↓ strength", "-+ spread", "Space putt", "q quit"]
+  :aiming  => ["←→ aim", "↑↓ strength", "-+ spread", "Space putt", "1-9 hole", "q quit"]
   :rolling => ["m measure", "Space pause", ". step", "r re-tee", "q quit"]
   :paused  => ["m measure", "Space resume", ". step", "r re-tee", "q quit"]
-  :sunk    => ["q quit"]
+  :sunk    => ["Enter go on", "1-9 hole", "q quit"]
 }
 
 fn key_hints(shown: [Text]) {

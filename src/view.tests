@@ -1,5 +1,4 @@
 // A Session runs the view with no terminal.
-import ./course
 
 const up = "\x1b[A"
 const down = "\x1b[B"
@@ -9,7 +8,7 @@ const left = "\x1b[D"
 type Student { session: ui.Session, app: App }
 
 fn Student.new() -> Student {
-  Student { session: ui.Session.new((80, 24)), app: App.new(Play.new(course.open_green)) }
+  Student { session: ui.Session.new((80, 24)), app: App.new() }
 }
 
 fn Student.look(edit self) -> Text {
@@ -41,7 +40,7 @@ test "single keys set the aim, strength and spread" {
 test "the wave moves only while it rolls, or by one moment for each step" {
   var student = Student.new(), expected = Play.new(course.open_green)
   student.wait(3)
-  expect student.app.play.ball == expected.ball
+  expect student.app.game.play.ball == expected.ball
 
   student.press(" ")
   student.wait(3)
@@ -51,7 +50,7 @@ test "the wave moves only while it rolls, or by one moment for each step" {
   student.wait(3)
   expected.roll()
   for _ in 0..5 { expected.tick() }
-  expect student.app.play.ball == expected.ball and student.look().contains("Space resume")
+  expect student.app.game.play.ball == expected.ball and student.look().contains("Space resume")
 
   student.press("r")
   expect student.look().contains("Space putt")
@@ -97,4 +96,25 @@ test "measuring on the tee does nothing" {
   var student = Student.new()
   student.press("m")
   expect student.look().contains("Strokes 0") and Random.below.calls.is_empty()
+}
+
+test "a digit goes to that hole, whose whole note fits on the screen" {
+  index = each(0..course.holes.size)
+  var student = Student.new()
+  student.press("{index + 1}")
+  screen = student.look()
+  expect screen.contains("{index + 1}. {course.holes[index].name}  Par")
+  expect screen.contains("Spread 6")
+  expect screen.lines()[21..23].map(line => line.trim()).join(" ") == course.holes[index].note
+}
+
+test "Enter goes on only after a hit" {
+  var student = Student.new()
+  student.press(" \r")
+  student.wait(120)
+  Random.below.answer_next(0)
+  student.press("m")
+  expect student.look().contains("1. Open Green")
+  student.press("\r")
+  expect student.look().contains("2. Bank Shot  Par 2  Strokes 0")
 }

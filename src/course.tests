@@ -1,0 +1,93 @@
+// These check that each hole is fair, and that it shows what its note says.
+import ./shot { Shot }
+import ./wave { Medium, Wave }
+
+fn rolled(hole: Hole, shot: Shot, moments: Int) -> Wave {
+  lawn = hole.green()
+  medium = Medium.new(lawn)
+  var ball = Wave.new(shot.packet(hole.tee), lawn)
+  for _ in 0..moments { ball.advance(medium) }
+  ball
+}
+
+// The best chance on the wave's first pass.
+fn peak(hole: Hole, shot: Shot) -> F64 {
+  lawn = hole.green()
+  medium = Medium.new(lawn)
+  var ball = Wave.new(shot.packet(hole.tee), lawn), best = 0.0
+  for _ in 0..160 {
+    ball.advance(medium)
+    best = max(best, ball.probability_in_cup(lawn))
+  }
+
+  best
+}
+
+fn share_beyond(ball: Wave, column: Int) -> F64 {
+  var share = 0.0
+  for cell in 0..green.cell_count {
+    if cell % green.width >= column { share += ball.density(cell) }
+  }
+
+  share
+}
+
+table good_shot(name: Str) -> Shot {
+  "Bank Shot"    => Shot { aim: 42, strength: 9, spread: 8 }
+  "Narrow Gap"   => Shot { strength: 9, spread: 4 }
+  "Echo Chamber" => Shot { strength: 7, spread: 8 }
+  "The Crystal"  => Shot { strength: 8, spread: 9 }
+  else           => Shot { strength: 9, spread: 6 }
+}
+
+test "a good putt makes par on average" {
+  hole = holes[each(0..holes.size)]
+  expect peak(hole, good_shot(hole.name)) * F64(hole.par) >= 1.0
+}
+
+test "no wave starts in the cup, in a barrier or against a wall" {
+  hole = holes[each(0..holes.size)]
+  lawn = hole.green()
+  for cell, terrain in lawn.terrain {
+    if green.center_of(cell).distance_to(hole.tee) < wave.packet_reach {
+      expect terrain is :grass(_) and not lawn.is_in_cup[cell]
+    }
+  }
+}
+
+test "Open Green: the tightest ball spreads too fast" {
+  expect peak(open_green, Shot { spread: 3 }) < 0.5 * peak(open_green, Shot { spread: 7 })
+}
+
+test "Bank Shot: the straight putt is blocked" { expect peak(bank_shot, Shot {}) < 0.1 }
+
+test "Narrow Gap: a harder putt and a tighter ball both help" {
+  best = peak(narrow_gap, Shot { strength: 9, spread: 4 })
+  expect peak(narrow_gap, Shot { strength: 5, spread: 4 }) < 0.7 * best
+  expect peak(narrow_gap, Shot { strength: 9, spread: 9 }) < 0.7 * best
+}
+
+test "The Tunnel: the barrier is above the hardest putt's energy, and more energy leaks more" {
+  [:barrier(_, height)] = tunnel.features else panic("it has one barrier")
+  speed = Shot { strength: 9 }.velocity().x
+  expect 2.0 - (4.0 - speed * speed).sqrt() < height
+
+  [soft, medium, hard] = [3, 6, 9].map(strength => {
+    share_beyond(rolled(tunnel, Shot { strength, spread: 9 }, 150), 70)
+  }) else panic("three putts")
+
+  expect 0.01 < soft < 0.5 * medium and medium < 0.5 * hard
+}
+
+test "Echo Chamber: two barriers pass more than one, but only at the right strength" {
+  one_barrier = Hole { ..echo_chamber, features: [echo_chamber.features[0]] }
+  resonant = Shot { strength: 6, spread: 9 }
+  through_two = share_beyond(rolled(echo_chamber, resonant, 130), 71)
+  expect through_two > 1.3 * share_beyond(rolled(one_barrier, resonant, 130), 71)
+  expect through_two
+    > 2.0 * share_beyond(rolled(echo_chamber, Shot { ..resonant, strength: 9 }, 130), 71)
+}
+
+test "The Crystal: strength 5 is in a band gap" {
+  expect peak(crystal, Shot { strength: 5 }) < 0.2 * peak(crystal, Shot { strength: 7 })
+}

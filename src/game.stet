@@ -1,0 +1,47 @@
+// A round of the course: which hole is being played, and the score on each.
+import ./course
+import ./play { Play }
+
+pub type HoleIndex = Int where 0 <= it < course.holes.size
+
+pub data Score {
+  // Strokes spent on an attempt that hasn't ended in a hit. Leaving the hole doesn't erase them.
+  spent: Int = 0,
+  // The fewest strokes that the hole has been finished in.
+  best: Int? = none,
+}
+
+type Card = List<Score> where it.size == course.holes.size
+
+// The current hole's entry in `card` is as it was on arrival. `score` brings it up to date.
+pub type Game { pub readonly index: HoleIndex, pub play: Play, card: Card }
+
+pub fn Game.new() -> Game {
+  Game { index: 0, play: Play.new(course.holes[0]), card: List.filled(course.holes.size, Score {}) }
+}
+
+pub fn Game.score(self, index: HoleIndex) -> Score {
+  recorded = @card[index]
+  if index != @index { return recorded }
+  if @play.phase is not :sunk { return Score { ..recorded, spent: @play.strokes } }
+  Score { spent: 0, best: min(@play.strokes, recorded.best else @play.strokes) }
+}
+
+pub fn Game.go_to(edit self, index: HoleIndex) {
+  // Walking around the course changes no score.
+  claim every hole in 0..course.holes.size { @score(hole) == (old self).score(hole) }
+
+  @card[@index] = @score(@index)
+  @index = index
+  @play = Play.new(course.holes[index], @card[index].spent)
+}
+
+// Looks onward from the current hole, and then from the start.
+pub fn Game.next_unfinished(self) -> HoleIndex? {
+  for ahead in 1..=course.holes.size {
+    index = (@index + ahead) % course.holes.size
+    if @score(index).best is none { return index }
+  }
+
+  none
+}
