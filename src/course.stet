@@ -1,5 +1,5 @@
 // The holes.
-import ./green { Circle, Feature, Green, Point, circle, rectangle }
+import ./green { Circle, Feature, Green, Point, Rectangle, circle, rectangle }
 
 pub data Hole {
   name: Text,
@@ -10,14 +10,20 @@ pub data Hole {
   tee: Point = Point { x: 32.0, y: 40.0 },
   cup: Circle,
   features: List<Feature> = [],
+  // Gaps between its walls that the student can close, one at a time.
+  slits: List<Rectangle> = [],
 }
 
-pub fn Hole.green(self) -> Green { Green.new(@features, @cup) }
+pub fn Hole.green(self, closed_slit: Int? = none) -> Green {
+  var features = copy @features
+  if closed_slit is some(index) { features.push(:wall(@slits[index])) }
+  Green.new(features, @cup)
+}
 
-pub const holes = [open_green, bank_shot, narrow_gap, tunnel, echo_chamber, crystal]
+pub const holes = [open_green, bank_shot, narrow_gap, two_slits, tunnel, echo_chamber, crystal]
 
 // A strip that runs from rail to rail.
-fn fence(left: F64, right: F64) -> green.Rectangle { rectangle(left, 0.0, right, F64(green.depth)) }
+fn fence(left: F64, right: F64) -> Rectangle { rectangle(left, 0.0, right, F64(green.depth)) }
 
 pub const open_green = Hole {
   name: "Open Green",
@@ -43,6 +49,20 @@ pub const narrow_gap = Hole {
     + "fans out less, and a tighter ball fits through better.",
   cup: circle(102.0, 40.0, 12.0),
   features: [:wall(rectangle(62.0, 0.0, 66.0, 34.0)), :wall(rectangle(62.0, 46.0, 66.0, 80.0))],
+}
+
+pub const two_slits = Hole {
+  name: "Two Slits",
+  par: 5,
+  note: "The wave takes both slits and interferes with itself. Close one with s, and the dark "
+    + "bands beside the cup fill in. Finer ripples are echoes off the rail.",
+  cup: circle(108.0, 40.0, 13.0),
+  features: [
+    :wall(rectangle(62.0, 0.0, 64.0, 27.0)),
+    :wall(rectangle(62.0, 36.0, 64.0, 44.0)),
+    :wall(rectangle(62.0, 53.0, 64.0, 80.0)),
+  ],
+  slits: [rectangle(62.0, 27.0, 64.0, 36.0), rectangle(62.0, 44.0, 64.0, 53.0)],
 }
 
 pub const tunnel = Hole {

@@ -35,6 +35,7 @@ fn share_beyond(ball: Wave, column: Int) -> F64 {
 table good_shot(name: Str) -> Shot {
   "Bank Shot"    => Shot { aim: 42, strength: 9, spread: 8 }
   "Narrow Gap"   => Shot { strength: 9, spread: 4 }
+  "Two Slits"    => Shot { strength: 9, spread: 8 }
   "Echo Chamber" => Shot { strength: 7, spread: 8 }
   "The Crystal"  => Shot { strength: 8, spread: 9 }
   else           => Shot { strength: 9, spread: 6 }

@@ -14,6 +14,7 @@ pub type Play {
   // These two are large and seldom change, and the view copies a Play at every event.
   pub readonly lawn: Frozen<Green>,
   medium: Frozen<Medium>,
+  pub readonly closed_slit: Int? = none,
   pub readonly shot: Shot,
   // While the student aims, this is the wave that a putt would start.
   pub readonly ball: Wave,
@@ -63,6 +64,21 @@ pub fn Play.return_to_tee(edit self) {
   @phase = :aiming
   @peak = 0
   @measured = none
+}
+
+pub fn Play.can_switch_slit(self) -> Bool { @phase is not :sunk and not @hole.slits.is_empty() }
+
+// Closes the next slit in place of the last, and after that opens them all. This starts the putt
+// again, since a wall can't be put where some of the wave is.
+pub fn Play.switch_slit(edit self) {
+  claim @strokes == old @strokes
+
+  if not @can_switch_slit() { return }
+  next = if @closed_slit is some(index) { index + 1 } else { 0 }
+  @closed_slit = if next < @hole.slits.size { next } else { none }
+  @lawn = Frozen.of(@hole.green(@closed_slit))
+  @medium = Frozen.of(Medium.new(@lawn.value))
+  @return_to_tee()
 }
 
 // Putts, or lets a paused wave go on.

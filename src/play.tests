@@ -97,3 +97,45 @@ test "whatever the student does, the wave is whole and the meter is right" (acti
     expect (F64(play.chance()) / 10_000.0).is_near(in_cup, 0.0000501)
   }
 }
+
+// Putts at the two slits after switching them this often, and returns the probability in each row
+// of a strip that's 40 cells behind them.
+fn pattern_behind_slits(switches: Int) -> List<F64> {
+  var play = Play.new(course.two_slits)
+  for _ in 0..switches { play.switch_slit() }
+  play.roll()
+  for _ in 0..120 { play.tick() }
+  List.filled_by(80, row => {
+    var sum = 0.0
+    for column in 100..108 { sum += play.ball.density(green.cell_at(column, row)) }
+    sum
+  })
+}
+
+test "two slits make fringes, and closing either takes them away" {
+  both = pattern_behind_slits(0)
+  lower_only = pattern_behind_slits(1)
+  upper_only = pattern_behind_slits(2)
+  expect pattern_behind_slits(3) == both
+
+  // In the middle the amplitudes add, which gives four times one slit's probability and not twice.
+  expect (both[40] / lower_only[40]).is_near(4.0, 0.4)
+
+  // The wavelength is 9.8 and the slits are 17 apart, so the paths to this row differ by half a
+  // wave. With one slit, more of the ball gets there than with two.
+  dark = 52
+  expect both[dark] < 0.15 * both[40] and both[dark] < 0.5 * both[dark + 10]
+  expect lower_only[dark] > 3.0 * both[dark]
+  expect upper_only[79 - dark] > 3.0 * both[79 - dark]
+}
+
+test "switching a slit starts the putt again, but only on a hole that has slits" {
+  var play = Play.new(course.two_slits)
+  play.roll()
+  play.switch_slit()
+  expect play.phase is :aiming and play.closed_slit == 0
+
+  var no_slits = near_the_cup()
+  no_slits.switch_slit()
+  expect no_slits == near_the_cup()
+}

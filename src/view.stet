@@ -42,7 +42,8 @@ pub fn show(edit app: App) {
   ui.canvas((edit frame) => picture.draw(edit frame, play))
   meter.show(play.chance(), play.peak)
   ui.column(height: :fixed(2), () => commentary(play))
-  key_hints(hints(play.phase))
+  slit_hint: List<Text> = if play.can_switch_slit() { ["s slits"] } else { [] }
+  key_hints(hints(play.phase) + slit_hint + ["1-9 hole", "q quit"])
 }
 
 // If a tick and a key fall due together, term_ui delivers the tick first and paints only after
@@ -73,6 +74,7 @@ fn handle_play_keys(edit play: Play) {
 
   if ui.is_pressed(:char('.')) { play.step() }
   if ui.is_pressed(:char('m')) { play.measure() }
+  if ui.is_pressed(:char('s')) { play.switch_slit() }
   if ui.is_pressed(:char('r')) { play.return_to_tee() }
 }
 
@@ -111,10 +113,10 @@ fn commentary(play: Play) {
 
 // Each hint is a key and what it does.
 table hints(phase: Phase) -> List<Text> {
-  :aiming  => ["←→ aim", "↑↓ strength", "-+ spread", "Space putt", "1-9 hole", "q quit"]
-  :rolling => ["m measure", "Space pause", ". step", "r re-tee", "q quit"]
-  :paused  => ["m measure", "Space resume", ". step", "r re-tee", "q quit"]
-  :sunk    => ["Enter go on", "1-9 hole", "q quit"]
+  :aiming  => ["←→ aim", "↑↓ strength", "-+ spread", "Space putt"]
+  :rolling => ["m measure", "Space pause", ". step", "r re-tee"]
+  :paused  => ["m measure", "Space resume", ". step", "r re-tee"]
+  :sunk    => ["Enter go on"]
 }
 
 fn key_hints(shown: [Text]) {

@@ -118,3 +118,10 @@ test "Enter goes on only after a hit" {
   student.press("\r")
   expect student.look().contains("2. Bank Shot  Par 2  Strokes 0")
 }
+
+test "s closes a slit, and is offered only where there is one" {
+  var student = Student.new()
+  expect not student.look().contains("s slits")
+  student.press("4s")
+  expect student.look().contains("s slits") and student.app.game.play.closed_slit == 0
+}
