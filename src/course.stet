@@ -20,7 +20,17 @@ pub fn Hole.green(self, closed_slit: Int? = none) -> Green {
   Green.new(features, @cup)
 }
 
-pub const holes = [open_green, bank_shot, narrow_gap, two_slits, tunnel, echo_chamber, crystal]
+pub const holes = [
+  open_green,
+  bank_shot,
+  narrow_gap,
+  two_slits,
+  tunnel,
+  echo_chamber,
+  crystal,
+  lens,
+  bowl,
+]
 
 // A strip that runs from rail to rail.
 fn fence(left: F64, right: F64) -> Rectangle { rectangle(left, 0.0, right, F64(green.depth)) }
@@ -90,4 +100,22 @@ pub const crystal = Hole {
     + "That's a band gap. Compare strength 5 with 7 or 8.",
   cup: circle(118.0, 40.0, 14.0),
   features: [62.0, 68.0, 74.0, 80.0, 86.0, 92.0].map(x => Feature.barrier(fence(x, x + 2.0), 0.4)),
+}
+
+pub const lens = Hole {
+  name: "The Lens",
+  par: 2,
+  note: "In a dip the wave speeds up and its wavelength shrinks, so it bends like light in glass. "
+    + "This dip gathers it onto a small cup.",
+  cup: circle(124.0, 40.0, 7.0),
+  features: [:dip(circle(88.0, 40.0, 26.0), 0.45)],
+}
+
+pub const bowl = Hole {
+  name: "The Bowl",
+  par: 2,
+  note: "The whole green is a harmonic oscillator, where a wave orbits like a marble and holds "
+    + "together. Putt gently, across the slope and not down it.",
+  cup: circle(80.0, 16.0, 8.0),
+  features: [:dip(circle(80.0, 40.0, 90.0), 1.7)],
 }

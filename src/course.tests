@@ -38,6 +38,7 @@ table good_shot(name: Str) -> Shot {
   "Two Slits"    => Shot { strength: 9, spread: 8 }
   "Echo Chamber" => Shot { strength: 7, spread: 8 }
   "The Crystal"  => Shot { strength: 8, spread: 9 }
+  "The Bowl"     => Shot { aim: 90, strength: 2, spread: 9 }
   else           => Shot { strength: 9, spread: 6 }
 }
 
@@ -91,4 +92,15 @@ test "Echo Chamber: two barriers pass more than one, but only at the right stren
 
 test "The Crystal: strength 5 is in a band gap" {
   expect peak(crystal, Shot { strength: 5 }) < 0.2 * peak(crystal, Shot { strength: 7 })
+}
+
+test "The Lens: the dip more than doubles the chance" {
+  expect peak(lens, Shot {}) > 2.0 * peak(Hole { ..lens, features: [] }, Shot {})
+}
+
+test "The Bowl: a gentle putt comes back to the tee in one piece, and a straight one misses" {
+  // An oscillator with this curve has a period of 434 moments. The grid adds a little.
+  ball = rolled(bowl, Shot { aim: 90, strength: 1 }, 450)
+  expect ball.probability_in_cup(Green.new([], circle(32.0, 40.0, 20.0))) > 0.9
+  expect peak(bowl, Shot {}) < 0.02
 }

@@ -38,8 +38,8 @@ pub fn Rectangle.has(self, point: Point) -> Bool {
   @left <= point.x < @right and @top <= point.y < @bottom
 }
 
-// What a hole's designer can put on a green.
-pub type Feature = wall(Rectangle) | barrier(Rectangle, height: F64)
+// What a hole's designer can put on a green. A dip is a parabola, `drop` deep in the middle.
+pub type Feature = wall(Rectangle) | barrier(Rectangle, height: F64) | dip(Circle, drop: F64)
 
 pub type Terrain = wall | barrier(height: F64) | grass(height: F64)
 
@@ -61,6 +61,9 @@ fn terrain_at(point: Point, features: [Feature]) -> Terrain {
     match feature {
       :wall(area) => if area.has(point) { return :wall }
       :barrier(area, height) => if area.has(point) { return :barrier(height) }
+      :dip(area, drop) => if area.has(point) {
+        return :grass(drop * ((area.center.distance_to(point) / area.radius).powi(2) - 1.0))
+      }
     }
   }
 

@@ -23,3 +23,9 @@ test "the cup has the area of its circle" {
   expect is_in_cup.count(is_inside => is_inside) == 316
   expect is_in_cup[cell_at(129, 40)] and not is_in_cup[cell_at(130, 40)]
 }
+
+test "a dip is a parabola that meets the level ground at its edge" {
+  terrain = Green.new([:dip(circle(50.5, 40.5, 20.0), 2.0)], cup).terrain
+  expect [50, 60, 70].map(column => terrain[cell_at(column, 40)])
+    == [:grass(-2.0), :grass(-1.5), :grass(0.0)]
+}

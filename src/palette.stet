@@ -3,7 +3,7 @@ import extra/tui
 
 // What a pixel shows besides the wave. A pixel that covers several cells shows the latest of their
 // cases here, so that a thin barrier or the cup's rim doesn't vanish in a small window.
-pub type Surface = grass | cup | rim | barrier | wall | aim
+pub type Surface = grass | contour | cup | rim | barrier | wall | aim
 
 // How bright the wave is. Whole steps keep faint changes from being sent to the terminal.
 pub const brightest = 48
@@ -27,6 +27,7 @@ fn Rgb.toward(self, other: Rgb, part: Int, whole: Int) -> Rgb {
 
 table surface_color(surface: Surface) -> Rgb {
   :grass   => rgb(8, 36, 26)
+  :contour => rgb(24, 58, 30)
   :cup     => rgb(0, 0, 0)
   :rim     => rgb(255, 85, 85)
   :barrier => rgb(175, 95, 215)
@@ -36,7 +37,7 @@ table surface_color(surface: Surface) -> Rgb {
 
 // The wave's colors, from faint to bright. The surface's own color comes before them.
 const ramp = [
-  rgb(10, 70, 95),
+  rgb(10, 76, 100),
   rgb(10, 125, 160),
   rgb(30, 185, 170),
   rgb(140, 225, 110),
@@ -54,7 +55,7 @@ fn lit(surface: Rgb, glow: Glow) -> Rgb {
 pub fn Pixel.color(self) -> tui.Color {
   unlit = surface_color(@surface)
   shown = match @surface {
-    :grass | :cup => lit(unlit, @glow)
+    :grass | :contour | :cup => lit(unlit, @glow)
     // These have to stay recognizable under the wave.
     :rim | :barrier => unlit.toward(rgb(255, 255, 255), @glow, 3 * brightest)
     :wall | :aim => unlit
@@ -64,7 +65,7 @@ pub fn Pixel.color(self) -> tui.Color {
 }
 
 test "more probability always looks brighter" {
-  unlit = surface_color(each(Surface.grass, :cup))
+  unlit = surface_color(each(Surface.grass, :contour, :cup))
   lightness = List.filled_by(brightest + 1, glow => {
     color = lit(unlit, glow)
     2 * color.red + 7 * color.green + color.blue

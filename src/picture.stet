@@ -10,6 +10,9 @@ import ./wave { Wave }
 // The green is stretched to fill the frame, but by no more than this, so the cup stays roundish.
 const max_stretch = 1.5
 
+// A slope is drawn as bands of two shades, each this much higher than the last.
+const contour_step = 0.1
+
 // The size of the picture, in pixels.
 data Viewport { columns: Int, rows: Int }
 
@@ -37,7 +40,9 @@ fn surface_of(lawn: Green, cell: Int) -> Surface {
   match lawn.terrain[cell] {
     :wall => :wall
     :barrier(_) => :barrier
-    :grass(_) if not lawn.is_in_cup[cell] => :grass
+    :grass(height) if not lawn.is_in_cup[cell] => {
+      if (height / contour_step).floor().floor_mod(2.0) == 0.0 { :grass } else { :contour }
+    }
     :grass(_) => {
       is_inner = [-1, 1, -green.width, green.width].all(step => lawn.is_in_cup[cell + step])
       if is_inner { :cup } else { :rim }
