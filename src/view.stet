@@ -3,10 +3,12 @@ import extra/term_ui as ui
 import extra/tui { Run, Style }
 import ./course
 import ./game { Game }
+import ./help
 import ./meter
 import ./odds
 import ./picture
 import ./play { Phase, Play }
+import ./scorecard
 import ./shot { Adjustment }
 
 // How long a moment lasts on the clock.
@@ -24,7 +26,10 @@ const adjustment_keys: List<(tui.Key, Adjustment)> = [
   (:char('-'), :narrower),
 ]
 
-pub type App { game: Game, last_tick: Tick? = none }
+pub type App { game: Game, sheet: Sheet? = none, last_tick: Tick? = none }
+
+// A page that covers the green. Time stands still behind it.
+type Sheet = help | scorecard
 
 type Tick { time: Duration, before: Frozen<Play> }
 
@@ -35,7 +40,7 @@ pub fn App.new() -> App { App { game: Game.new() } }
 pub fn show(edit app: App) {
   keep_time(edit app)
   handle_play_keys(edit app.game.play)
-  handle_course_keys(edit app.game)
+  handle_course_keys(edit app)
 
   play = app.game.play
   header(play, app.game.index)
@@ -43,13 +48,14 @@ pub fn show(edit app: App) {
   meter.show(play.chance(), play.peak)
   ui.column(height: :fixed(2), () => commentary(play))
   slit_hint: List<Text> = if play.can_switch_slit() { ["s slits"] } else { [] }
-  key_hints(hints(play.phase) + slit_hint + ["1-9 hole", "q quit"])
+  key_hints(hints(play.phase) + slit_hint + ["1-9 hole", "? help", "q quit"])
+  show_sheet(edit app)
 }
 
 // If a tick and a key fall due together, term_ui delivers the tick first and paints only after
 // both. The key would then measure at odds that were never on the screen, so that tick is undone.
 fn keep_time(edit app: App) {
-  if app.game.play.phase is :rolling and ui.every("tick", tick) {
+  if app.game.play.phase is :rolling and app.sheet is none and ui.every("tick", tick) {
     app.last_tick = Tick { time: ui.elapsed(), before: Frozen.of(app.game.play) }
     app.game.play.tick()
   }
@@ -78,22 +84,51 @@ fn handle_play_keys(edit play: Play) {
   if ui.is_pressed(:char('r')) { play.return_to_tee() }
 }
 
-fn handle_course_keys(edit game: Game) {
+fn handle_course_keys(edit app: App) {
   for index in 0..course.holes.size {
-    if ui.is_pressed(:char(Char(u8('1' + index)))) { game.go_to(index) }
+    if ui.is_pressed(:char(Char(u8('1' + index)))) { app.game.go_to(index) }
   }
 
-  if game.play.phase is :sunk and ui.is_pressed(:enter) {
-    if game.next_unfinished() is some(index) { game.go_to(index) }
+  if app.game.play.phase is :sunk and ui.is_pressed(:enter) {
+    if app.game.next_unfinished() is some(index) {
+      app.game.go_to(index)
+    } else {
+      app.sheet = :scorecard
+    }
   }
 
+  if ui.is_pressed(:char('c')) { app.sheet = :scorecard }
+  if ui.is_pressed(:char('?')) { app.sheet = :help }
   if ui.is_pressed(:char('q')) { ui.quit() }
+}
+
+fn show_sheet(edit app: App) {
+  sheet = app.sheet else return
+  (title, columns) = match sheet {
+    :help => ("Quantum Mini Golf", 72)
+    :scorecard => ("Scorecard", 52)
+  }
+
+  ui.dialog("sheet", title, width: :fixed(columns), () => {
+    match sheet {
+      :help => help.show()
+      :scorecard => scorecard.show(app.game)
+    }
+
+    key_hints(["Esc close", "q quit"])
+    for key in [tui.Key.escape, :enter, :char(' '), :char('c'), :char('?')] {
+      if ui.is_pressed(key) { app.sheet = none }
+    }
+
+    if ui.is_pressed(:char('q')) { ui.quit() }
+  })
 }
 
 fn header(play: Play, index: Int) {
   ui.row(gap: 2, () => {
     ui.label("{index + 1}. {play.hole.name}", style: bold)
     ui.label("Par {play.hole.par}  Strokes {play.strokes}")
+    if play.phase is :paused { ui.label(" Paused ", style: Style { reverse: true }) }
     settings = "Aim {play.shot.aim}°  Strength {play.shot.strength}  Spread {play.shot.spread}"
     ui.label(settings, style: Style { dim: play.phase is not :aiming }, align: :right, width: :fill)
   })
@@ -104,7 +139,8 @@ fn commentary(play: Play) {
   chance = odds.percent(measured.chance)
   if measured.is_hit {
     ui.label("In the hole! You measured at {chance}.", style: Style { color: :green, bold: true })
-    ui.label("That took {play.strokes.with_noun("stroke", "strokes")}.")
+    strokes = play.strokes.with_noun("stroke", "strokes")
+    ui.label("That's {scorecard.verdict(play.strokes, play.hole.par)}, with {strokes}.")
   } else {
     ui.label("Miss. You measured at {chance}.", style: Style { color: :red, bold: true })
     ui.label("That emptied the cup and scaled the rest of the wave back up to 100%.")
@@ -116,7 +152,7 @@ table hints(phase: Phase) -> List<Text> {
   :aiming  => ["←→ aim", "↑↓ strength", "-+ spread", "Space putt"]
   :rolling => ["m measure", "Space pause", ". step", "r re-tee"]
   :paused  => ["m measure", "Space resume", ". step", "r re-tee"]
-  :sunk    => ["Enter go on"]
+  :sunk    => ["Enter go on", "c scorecard"]
 }
 
 fn key_hints(shown: [Text]) {

@@ -125,3 +125,43 @@ test "s closes a slit, and is offered only where there is one" {
   student.press("4s")
   expect student.look().contains("s slits") and student.app.game.play.closed_slit == 0
 }
+
+test "time stands still behind the help and the scorecard, and nothing is measured" {
+  (key, last_line) = each(("?", "q      quit"), ("c", "0 finished"))
+  var student = Student.new()
+  student.press(" {key}")
+  before = copy student.app.game
+  student.wait(3)
+  student.press("m")
+  expect student.look().contains(last_line) and student.look().contains("Esc close")
+  expect student.app.game == before
+
+  student.press("\r")
+  student.wait(1)
+  expect not student.look().contains("Esc close") and student.app.game != before
+}
+
+test "a whole round ends with the scorecard" {
+  var student = Student.new()
+  for _ in 0..9 {
+    student.press(" m")
+    while student.app.game.play.chance() == 0 { student.app.game.play.tick() }
+    Random.below.answer_next(0)
+    student.press("m")
+    expect student.look().contains("with 2 strokes")
+    student.press("\r")
+  }
+
+  screen = student.look()
+  expect screen.contains("4. Two Slits       5        2  an albatross")
+  expect screen.contains("Round complete!   26       18  8 under par")
+}
+
+test "the longest header and row of keys fit in 80 columns" {
+  var student = Student.new()
+  student.press(each("4", "6"))
+  expect student.look().contains("q quit")
+  student.press("{right.repeat(60)} {"m".repeat(10)} ")
+  screen = student.look()
+  expect screen.contains("Strokes 10") and screen.contains("Paused") and not screen.contains("…")
+}
