@@ -7,7 +7,7 @@ const rules = "The ball is a wave, and the brighter it is, the likelier the ball
   + "measurement costs a stroke. A hit finishes the hole. A miss empties the cup, and the rest of "
   + "the wave rolls on."
 
-const legend = "Gray walls are solid, purple barriers leak, and rings mark a dip."
+const legend = "Walls are solid, purple barriers leak, and rings mark a dip."
 
 const keys = [
   ("← →", "turn the aim counterclockwise or clockwise"),

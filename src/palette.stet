@@ -1,9 +1,14 @@
-// The colors of the picture.
-import extra/tui
+// The colors and characters of the picture.
+import colors { ColorSupport }
+import extra/tui { Run, Style }
 
 // What a pixel shows besides the wave. A pixel that covers several cells shows the latest of their
 // cases here, so that a thin barrier or the cup's rim doesn't vanish in a small window.
 pub type Surface = grass | contour | cup | rim | barrier | wall | aim
+
+pub fn more_prominent(a: Surface, b: Surface) -> Surface {
+  if Int(a) > Int(b) { a } else { b }
+}
 
 // How bright the wave is. Whole steps keep faint changes from being sent to the terminal.
 pub const brightest = 48
@@ -52,7 +57,7 @@ fn lit(surface: Rgb, glow: Glow) -> Rgb {
   ramp[stop - 1].toward(ramp[stop], glow - stop * span, span)
 }
 
-pub fn Pixel.color(self) -> tui.Color {
+fn Pixel.color(self) -> tui.Color {
   unlit = surface_color(@surface)
   shown = match @surface {
     :grass | :contour | :cup => lit(unlit, @glow)
@@ -62,6 +67,38 @@ pub fn Pixel.color(self) -> tui.Color {
   }
 
   :rgb(u8(shown.red), u8(shown.green), u8(shown.blue))
+}
+
+const shades = [" ", ".", ":", "-", "=", "+", "*", "#", "%", "@"]
+
+// For a terminal with too few colors to shade the wave.
+fn Pixel.character(self) -> Run {
+  shade = @glow * shades.size / (brightest + 1)
+  (text, color): (Str, tui.Color) = match @surface {
+    :wall => ("█", :usual)
+    :barrier => ("▒", :magenta)
+    :rim => ("O", :red)
+    :aim => ("•", :magenta)
+    :contour if shade == 0 => ("`", :green)
+    :grass | :contour | :cup =>
+      (shades[shade], if shade < shades.size / 2 { :cyan } else { :yellow })
+  }
+
+  Run { text, style: Style { color } }
+}
+
+// Returns the character that shows two pixels, one above the other.
+pub fn stacked(upper: Pixel, lower: Pixel, support: ColorSupport) -> Run {
+  match support {
+    :true_color | :ansi256 => Run {
+      text: "▀",
+      style: Style { color: upper.color(), background: lower.color() },
+    }
+    :ansi16 | :no_color | :plain => {
+      surface = more_prominent(upper.surface, lower.surface)
+      Pixel { surface, glow: (upper.glow + lower.glow) / 2 }.character()
+    }
+  }
 }
 
 test "more probability always looks brighter" {

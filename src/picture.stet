@@ -1,7 +1,8 @@
 // Draws the green and the wave. Each character is two pixels, one above the other, so pixels are
 // about square.
+import colors { ColorSupport }
 import math
-import extra/tui { Frame, Style }
+import extra/tui { Frame }
 import ./green { Green, Point, cell_at }
 import ./palette { Glow, Pixel, Surface }
 import ./play { Play }
@@ -56,8 +57,7 @@ fn surface_under(lawn: Green, viewport: Viewport, x: Int, y: Int) -> Surface {
   var shown = Surface.grass
   for row in top..bottom {
     for column in left..right {
-      surface = surface_of(lawn, cell_at(column, row))
-      if Int(surface) > Int(shown) { shown = surface }
+      shown = palette.more_prominent(shown, surface_of(lawn, cell_at(column, row)))
     }
   }
 
@@ -121,16 +121,15 @@ fn pixels_of(play: Play, viewport: Viewport) -> List<List<Pixel>> {
   pixels
 }
 
-pub fn draw(edit frame: Frame, play: Play) {
+pub fn draw(edit frame: Frame, play: Play, support: ColorSupport) {
   viewport = Viewport.fitting(frame)
   pixels = pixels_of(play, viewport)
   left = (frame.columns - viewport.columns) / 2
   top = (frame.rows - viewport.rows / 2) / 2
   for row in 0..viewport.rows / 2 {
     for x in 0..viewport.columns {
-      upper = pixels[2 * row][x]
-      lower = pixels[2 * row + 1][x]
-      frame.put(left + x, top + row, "▀", Style { color: upper.color(), background: lower.color() })
+      character = palette.stacked(pixels[2 * row][x], pixels[2 * row + 1][x], support)
+      frame.put(left + x, top + row, character.text, character.style)
     }
   }
 }

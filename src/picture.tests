@@ -55,7 +55,7 @@ test "any window can be drawn, with the aim running off the green" {
   for _ in 0..each(45, 90, 135) { play.adjust(:turn_left) }
   for _ in 0..4 { play.adjust(:harder) }
   var frame = Frame.new(each((0, 0), (1, 1), (7, 50), (80, 19), (301, 77)))
-  draw(edit frame, play)
+  draw(edit frame, play, :true_color)
   viewport = Viewport.fitting(frame)
   expect frame.text().count("▀") == viewport.columns * viewport.rows / 2
 }
@@ -65,4 +65,11 @@ test "a dip is drawn as rings, and level ground is plain" {
   var bands = List.filled_by(40, x => surface_of(lawn, cell_at(50 + x, 40)))
   bands.dedup()
   expect bands == [:grass, :contour, :grass, :contour, :grass]
+}
+
+test "with few colors or none, characters show the wave and the course" {
+  var frame = Frame.new((80, 19))
+  draw(edit frame, Play.new(course.tunnel), each(ColorSupport.ansi16, :no_color))
+  expect frame.text().lines()[8]
+    == "█      .:-=+**####**+=-:.         ▒       O            O                       █"
 }

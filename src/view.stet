@@ -1,4 +1,5 @@
 // What the screen shows, and what each key does.
+import colors { ColorSupport }
 import extra/term_ui as ui
 import extra/tui { Run, Style }
 import ./course
@@ -37,14 +38,14 @@ pub fn App.new() -> App { App { game: Game.new() } }
 
 // This runs again after every key or timer, so change the state only inside a handler, such as
 // `if ui.is_pressed(…)` or `if ui.every(…)`.
-pub fn show(edit app: App) {
+pub fn show(edit app: App, support: ColorSupport) {
   keep_time(edit app)
   handle_play_keys(edit app.game.play)
   handle_course_keys(edit app)
 
   play = app.game.play
   header(play, app.game.index)
-  ui.canvas((edit frame) => picture.draw(edit frame, play))
+  ui.canvas((edit frame) => picture.draw(edit frame, play, support))
   meter.show(play.chance(), play.peak)
   ui.column(height: :fixed(2), () => commentary(play))
   slit_hint: List<Text> = if play.can_switch_slit() { ["s slits"] } else { [] }

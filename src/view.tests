@@ -12,7 +12,9 @@ fn Student.new() -> Student {
 }
 
 fn Student.look(edit self) -> Text {
-  @session.render((edit provider) => with ui.View = edit provider { show(edit @app) }).text()
+  @session
+    .render((edit provider) => with ui.View = edit provider { show(edit @app, :true_color) })
+    .text()
 }
 
 fn Student.press(edit self, keys: Str) {
