@@ -2,6 +2,7 @@
 import sockets { FakeSignals }
 import system { FakeEnv, FakeLog, FakeStdin, FakeStdout }
 import unix { FakeTerminal }
+import extra/tui
 
 with Env = FakeEnv.new(),
   Log = FakeLog.new(),
@@ -34,4 +35,48 @@ test "the terminal is put back after SIGTERM" {
 test "it says so if there's no terminal" {
   Terminal.attached = false
   expect main() == 1 and Log.lines.any(line => line.contains("can't use the terminal"))
+}
+
+// Returns each screen that the program painted, in order.
+fn painted_screens() -> List<Text> {
+  end_of_frame = "\x1b[?2026l"
+  var pane = tui.Pane.new(80, 24, 0), screens = List<Text>()
+  for output in Stdout.out.utf8_lossy().split_text(end_of_frame) {
+    _ = pane.push("{output}{end_of_frame}")
+    screens.push(pane.frame(0).text())
+  }
+
+  screens
+}
+
+fn word_after(screen: Str, label: Str) -> Text {
+  (_, some(rest)) = screen.cut_text(label) else panic("the screen lacks that label")
+  rest.words().first() else panic("nothing follows the label")
+}
+
+test "a measurement uses the odds that were last painted, even at the instant of a tick" {
+  run_as_written()
+  measured_at = 1s + 33ms * 90 + each(-1ms, 0ms, 1ms)
+  Stdin.after(1s, " ")
+  Stdin.after(measured_at, "m")
+  Stdin.after(measured_at + 100ms, "q")
+  expect main() == 0
+
+  screens = painted_screens()
+  answer = screens.find_where(screen => screen.contains("You measured at")) else panic("no answer")
+  shown = word_after(screens[answer - 1], "In the cup")
+  expect shown != "0.00%" and word_after(screens[answer], "You measured at") == "{shown}."
+}
+
+test "the game goes on through a resize to nothing and back" {
+  run_as_written()
+  Stdin.after(1s, " ")
+  Terminal.after(1100ms, 1, 1)
+  Signals.after(1100ms, :winch)
+  Terminal.after(1200ms, 80, 24)
+  Signals.after(1200ms, :winch)
+  Stdin.after(1300ms, "m")
+  Stdin.after(1400ms, "q")
+  expect main() == 0 and Log.lines.is_empty()
+  expect painted_screens().any(screen => screen.contains("Miss. You measured at 0.00%."))
 }

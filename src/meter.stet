@@ -5,15 +5,16 @@ import ./odds { Odds }
 
 const eighths = ["", "▏", "▎", "▍", "▌", "▋", "▊", "▉"]
 
+// In a narrow window the bar gives way first, and then the peak.
 pub fn show(chance: Odds, peak: Odds) {
-  ui.row(gap: 1, () => {
-    ui.label("In the cup {odds.percent(chance).pad_start(7)}", style: Style { bold: true })
-    ui.canvas(height: :fixed(1), (edit frame) => {
-      frame.put(0, 0, "·".repeat(frame.columns), Style { dim: true })
-      frame.put(0, 0, bar(chance, frame.columns), Style { color: :yellow })
-    })
-
-    ui.label("peak {odds.percent(peak).pad_start(7)}")
+  reading = "In the cup {odds.percent(chance).pad_start(7)} "
+  record = " peak {odds.percent(peak).pad_start(7)}"
+  ui.canvas(height: :fixed(1), (edit frame) => {
+    columns = max(frame.columns - reading.size - record.size, 0)
+    frame.put(0, 0, reading, Style { bold: true })
+    frame.put(reading.size, 0, "·".repeat(columns), Style { dim: true })
+    frame.put(reading.size, 0, bar(chance, columns), Style { color: :yellow })
+    frame.put(reading.size + columns, 0, record, Style {})
   })
 }
 

@@ -167,3 +167,22 @@ test "the longest header and row of keys fit in 80 columns" {
   screen = student.look()
   expect screen.contains("Strokes 10") and screen.contains("Paused") and not screen.contains("…")
 }
+
+test "the odds stay readable in a narrow window" {
+  var student = Student.new()
+  student.session.resize((each(18, 30), 10))
+  expect meter_text(student.look()) == "0.00%"
+}
+
+type Keys = List<u8> where it.size <= 30
+
+test "any keys in any window keep the wave whole" (keys: Keys, columns: u8, rows: u8) {
+  choices = [left, right, up, down] + " .mrs+-149c?\r".char_list().map(char => "{char}")
+  var student = Student.new()
+  student.session.resize((columns, rows / 4))
+  for key in keys {
+    student.press(choices[key % choices.size])
+    student.wait(1)
+    expect student.app.game.play.ball.total().is_near(1.0, 1e-12)
+  }
+}

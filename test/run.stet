@@ -1,6 +1,4 @@
-// Types into the built program, PROGRAM, on a terminal of its own, and checks what it draws.
-//
-// Keep this to starting, a key or two and quitting. Test whole screens with a ui.Session.
+// Plays the built program, PROGRAM, on a terminal of its own: a miss, and then putts until a hit.
 import exec
 import net
 import settings
@@ -9,7 +7,7 @@ import extra/tui
 
 // Plays the program's output on `screen`, which is a terminal emulator, until that shows `text`.
 fn wait_for(terminal: net.Conn, edit screen: tui.Pane, text: Str) {
-  while not screen.frame(0).text().contains(text) {
+  while screen.is_updating() or not screen.frame(0).text().contains(text) {
     output = tasks.limit_waits(10s, () => terminal.next()) catch _ { none }
     _ = screen.push(output else panic("it didn't show {text}, but {screen.frame(0).text()}"))
   }
@@ -25,13 +23,24 @@ fn main() {
     input_permit: exec.any_input(),
   }
 
-  // To pass arguments, write "{program} ARG" in place of `program`.
   :started(child) = exec.start(program, options) else panic("it didn't start")
   terminal = Exec.stream(child, :input) else panic("it has no terminal")
   var screen = tui.Pane.new(80, 24, 0)
   wait_for(terminal, edit screen, "Space putt")
-  terminal.add(" ".bytes)
-  wait_for(terminal, edit screen, "Space pause")
+  terminal.add("9  m".bytes)
+  wait_for(terminal, edit screen, "Miss. You measured at 0.00%.")
+
+  // This putt peaks at about 85%, so 20 misses in a row would mean that the draw is broken.
+  terminal.add("r{"\x1b[D".repeat(45)}{"\x1b[B".repeat(3)}+++".bytes)
+  var strokes = 1
+  while not screen.frame(0).text().contains("In the hole!") {
+    if strokes > 20 { panic("it never hit") }
+    terminal.add("r  {".".repeat(111)}m".bytes)
+    strokes += 1
+    wait_for(terminal, edit screen, "Strokes {strokes} ")
+    wait_for(terminal, edit screen, "You measured at 8")
+  }
+
   terminal.add("q".bytes)
 
   // Read to the end, since it can't end while the terminal's buffer is full.
