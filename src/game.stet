@@ -31,6 +31,14 @@ pub fn Game.go_to(edit self, index: HoleIndex) {
   // Walking around the course changes no score.
   claim every hole in 0..course.holes.size { @score(hole) == (old self).score(hole) }
 
+  // Nobody sheds strokes by leaving a hole and coming back.
+  claim if old @play.phase is not :sunk { @card[old @index].spent == old @play.strokes }
+  claim every hole in 0..course.holes.size {
+    if hole != old @index { @card[hole] == (old @card)[hole] }
+  }
+
+  claim @index == index and @play.strokes == @card[index].spent
+
   @card[@index] = @score(@index)
   @index = index
   @play = Play.new(course.holes[index], @card[index].spent)
