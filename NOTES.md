@@ -13,3 +13,19 @@
    through thin barriers but never through walls, and closing a slit takes the fringes away.
 6. Each measurement costs me one stroke, nothing else does, and a hit finishes the hole.
 7. While the game is paused, the wave moves only when I step it.
+
+## Other rules
+- The odds are rounded to 0.01% before they're shown or used, so 0.00% never hits and 100.00% never
+  misses.
+- Keys that are typed ahead act in order, so `.` and then `m` measures the stepped wave, even if it
+  hasn't been painted yet.
+- The ball can't be measured or stepped on the tee, and the settings change only there.
+- A miss while the game is paused leaves it paused. A hit collapses the wave into the cup, and stops it.
+- Switching a slit sends the ball back to the tee.
+- The meter's peak is the best chance that the current putt has had.
+- Strokes on an unfinished hole are kept when I leave it, but its settings and slits are reset. A
+  finished hole can be played again from no strokes, and the scorecard keeps the best.
+- Nothing is saved when the program ends.
+- Time stands still behind the help and the scorecard.
+- The window's size changes only the picture. A slow terminal slows the wave, and skips no moments.
+- Brightness is relative to the wave as it is now, so colors from two moments can't be compared.
