@@ -111,6 +111,12 @@ pub fn Wave.total(self) -> F64 {
 
 // Moves the wave on by one moment.
 pub fn Wave.advance(edit self, medium: Medium) {
+  // No moment ends without the check. The limit is written out, so that `max_drift` can't move it.
+  claim Wave.rescale called
+  claim before Wave.rescale(ball, total) {
+    identical(total, ball.total()) and (total - 1.0).abs() <= 1e-10
+  }
+
   for _ in 0..steps_per_moment { step(edit @amplitudes, medium) }
 
   // Rounding errors would add up without limit, so they're divided out. The test before that keeps

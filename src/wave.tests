@@ -1,3 +1,6 @@
+import runtime
+import sim
+import tasks
 import ./green { Feature, circle, rectangle }
 
 fn green_with(features: [Feature]) -> Green { Green.new(features, circle(120.0, 40.0, 10.0)) }
@@ -114,6 +117,31 @@ test "steps conserve probability by themselves, with no rescaling" {
   var ball = Wave.new(packet_at(44.0, (1.6, 0.3), 4.0), lawn)
   for _ in 0..400 { step(edit ball.amplitudes, medium) }
   expect ball.total().is_near(1.0, 1e-12)
+}
+
+// Returns a level green on which each moment multiplies the total probability by `1 + gain`.
+fn leaky_medium(gain: F64) -> Medium {
+  var medium = Medium.new(green_with([]))
+  for edit turn in medium.phase_turns { turn.re *= (1.0 + gain).pow(1.0 / 8.0) }
+  medium
+}
+
+fn moment_on(medium: Medium) -> Wave {
+  var ball = Wave.new(packet_at(44.0, (1.6, 0.3), 4.0), green_with([]))
+  ball.advance(medium)
+  ball
+}
+
+test "a leak of more than 1e-10 in a moment panics, and isn't divided out" {
+  medium = leaky_medium(each(1.1e-10, -1.1e-10, 0.5, F64.infinity()))
+  sim.allow_panics(1)
+  expect tasks.isolated(f: () => moment_on(medium)) fails tasks.StopReport { reason: :panic, .. }
+  stop = runtime.last_stop() else panic("it wasn't stopped")
+  expect stop.message.contains("total probability changed")
+}
+
+test "a smaller drift is divided out" {
+  expect moment_on(leaky_medium(each(0.9e-10, -0.9e-10))).mean(_ => 1.0).is_near(1.0, 1e-13)
 }
 
 test "the probability in the cup is the Gaussian's share of that circle" {
