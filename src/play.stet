@@ -137,6 +137,20 @@ pub fn Play.measure(edit self) {
     }
   }
 
+  // The rest keeps its shape after a miss, as the part in the cup does after a hit.
+  claim if (old self).is_under_way() {
+    @ball.keeps_shape_of(old @ball, @lawn.value, is_inside: @phase is :sunk)
+  }
+
+  // The green and the settings stay as they were.
+  claim identical(self, Play {
+    ..old self,
+    ball: @ball,
+    phase: @phase,
+    strokes: @strokes,
+    measured: @measured,
+  })
+
   if not @is_under_way() { return }
   chance = @chance()
   is_hit = odds.draw(chance)

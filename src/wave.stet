@@ -135,6 +135,25 @@ pub fn Wave.probability_in_cup(self, lawn: Green) -> F64 {
   sum
 }
 
+// The probability inside the cup's rim, or outside it.
+fn Wave.probability_on_side(self, lawn: Green, is_inside: Bool) -> F64 {
+  math.sum_of_pairs(@amplitudes, lawn.is_in_cup, (amplitude, is_in_cup) => {
+    if is_in_cup == is_inside { amplitude.squared_size() } else { 0.0 }
+  })
+}
+
+// On one side of the rim, this wave is `earlier` times a single real number, which is the one that
+// gives that side all the probability. So no peak, fringe or phase has moved there.
+pub spec fn Wave.keeps_shape_of(self, earlier: Wave, lawn: Green, is_inside: Bool) -> Bool {
+  factor = 1.0 / earlier.probability_on_side(lawn, is_inside).sqrt()
+  every cell in 0..cell_count {
+    if lawn.is_in_cup[cell] == is_inside {
+      identical(@amplitudes[cell].re, earlier.amplitudes[cell].re * factor)
+        and identical(@amplitudes[cell].im, earlier.amplitudes[cell].im * factor)
+    }
+  }
+}
+
 // Keeps only the part of the wave that agrees with a measurement, and rescales it. That part must
 // hold some probability, as it does for any outcome whose odds weren't zero.
 pub fn Wave.collapse(edit self, lawn: Green, was_in_cup: Bool) {
@@ -142,11 +161,9 @@ pub fn Wave.collapse(edit self, lawn: Green, was_in_cup: Bool) {
     if lawn.is_in_cup[cell] != was_in_cup { @amplitudes[cell] == zero }
   }
 
-  kept = math.sum_of_pairs(@amplitudes, lawn.is_in_cup, (amplitude, is_in_cup) => {
-    if is_in_cup == was_in_cup { amplitude.squared_size() } else { 0.0 }
-  })
+  claim @keeps_shape_of(old self, lawn, was_in_cup)
 
-  @rescale(kept)
+  @rescale(@probability_on_side(lawn, was_in_cup))
   for cell in 0..cell_count {
     if lawn.is_in_cup[cell] != was_in_cup { @amplitudes[cell] = zero }
   }
