@@ -25,16 +25,46 @@ pub type Play {
   // The latest measurement of this putt.
   pub readonly measured: Measurement? = none,
 }
+  // The green that's drawn and the one that the wave rolls on are both this hole's, with the slit
+  // that's closed now.
+  claim identical(@lawn.value, @hole.green(@closed_slit))
+  claim identical(@medium.value, Medium.new(@lawn.value))
+
+  // Nothing carries over from one putt to the next.
+  claim if @phase is :aiming {
+    identical(@ball, Wave.new(@shot.packet(@hole.tee), @lawn.value))
+      and @peak == 0
+      and @measured is none
+  }
+
+  // Only a measurement costs a stroke or finishes the hole, and nothing changes a finished one.
+  claim every method except [measure] {
+    @strokes == old @strokes and (@phase is :sunk) == (old @phase is :sunk)
+  }
+
+  claim every method {
+    if old @phase is :sunk { identical(self, old self) }
+  }
+
+  // A paused wave stays as it is until it's stepped, measured or given up.
+  claim every method except [step, measure] {
+    if old @phase is :paused and @phase is not :aiming { identical(@ball, old @ball) }
+  }
 
 // `strokes` is how many have already been spent on this hole.
-pub fn Play.new(hole: Hole, strokes: Int = 0) -> Play {
+pub fn Play.new(
+  take hole: Hole,
+  strokes: Int = 0,
+  shot: Shot = Shot {},
+  closed_slit: Int? = none,
+) -> Play {
   claim result.strokes == strokes and result.phase is :aiming
 
-  lawn = hole.green()
-  shot = Shot {}
+  lawn = hole.green(closed_slit)
   Play {
     hole,
     medium: Frozen.of(Medium.new(lawn)),
+    closed_slit,
     shot,
     ball: Wave.new(shot.packet(hole.tee), lawn),
     lawn: Frozen.of(lawn),
@@ -48,17 +78,15 @@ pub fn Play.chance(self) -> Odds { odds.nearest(@ball.probability_in_cup(@lawn.v
 pub fn Play.is_under_way(self) -> Bool { @phase is :rolling | :paused }
 
 pub fn Play.adjust(edit self, adjustment: Adjustment) {
-  claim @strokes == old @strokes
+  claim if old @phase is not :aiming { identical(self, old self) }
 
   if @phase is not :aiming { return }
   @shot.adjust(adjustment)
-  @return_to_tee()
+  @ball = Wave.new(@shot.packet(@hole.tee), @lawn.value)
 }
 
 // Gives up this putt, and keeps its settings.
 pub fn Play.return_to_tee(edit self) {
-  claim @strokes == old @strokes
-
   if @phase is :sunk { return }
   @ball = Wave.new(@shot.packet(@hole.tee), @lawn.value)
   @phase = :aiming
@@ -71,49 +99,54 @@ pub fn Play.can_switch_slit(self) -> Bool { @phase is not :sunk and not @hole.sl
 // Closes the next slit in place of the last, and after that opens them all. This starts the putt
 // again, since a wall can't be put where some of the wave is.
 pub fn Play.switch_slit(edit self) {
-  claim @strokes == old @strokes
-
   if not @can_switch_slit() { return }
   next = if @closed_slit is some(index) { index + 1 } else { 0 }
-  @closed_slit = if next < @hole.slits.size { next } else { none }
-  @lawn = Frozen.of(@hole.green(@closed_slit))
-  @medium = Frozen.of(Medium.new(@lawn.value))
-  @return_to_tee()
+  closed_slit: Int? = if next < @hole.slits.size { next } else { none }
+  self = Play.new(@hole, @strokes, @shot, closed_slit)
 }
 
 // Putts, or lets a paused wave go on.
 pub fn Play.roll(edit self) {
-  claim @strokes == old @strokes
+  claim if old @phase is not :sunk { identical(self, Play { ..old self, phase: :rolling }) }
 
   if @phase is :aiming | :paused { @phase = :rolling }
 }
 
 pub fn Play.pause(edit self) {
-  claim @strokes == old @strokes
+  claim if (old self).is_under_way() { identical(self, Play { ..old self, phase: :paused }) }
 
   if @phase is :rolling { @phase = :paused }
 }
 
 // Lets a moment pass on the clock.
 pub fn Play.tick(edit self) {
-  claim @strokes == old @strokes
   claim if old @phase is not :rolling { identical(self, old self) }
+  claim if old @phase is :rolling {
+    @phase is :rolling and identical(@ball, a_moment_later(old @ball, @medium.value))
+  }
 
-  if @phase is :rolling { @advance() }
+  if @phase is not :rolling { return }
+  @ball.advance(@medium.value)
+  @peak = max(@peak, @chance())
 }
 
 // Moves the wave on by one moment, and holds it there.
 pub fn Play.step(edit self) {
-  claim @strokes == old @strokes
+  claim if not (old self).is_under_way() { identical(self, old self) }
+  claim if (old self).is_under_way() {
+    @phase is :paused and identical(@ball, a_moment_later(old @ball, @medium.value))
+  }
 
   if not @is_under_way() { return }
-  @phase = :paused
-  @advance()
+  @roll()
+  @tick()
+  @pause()
 }
 
-fn Play.advance(edit self) {
-  @ball.advance(@medium.value)
-  @peak = max(@peak, @chance())
+// `Wave.advance`, in a form that a claim can call.
+fn a_moment_later(take ball: Wave, medium: Medium) -> Wave {
+  ball.advance(medium)
+  ball
 }
 
 // Spends a stroke to ask whether the ball is in the cup.

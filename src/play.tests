@@ -131,9 +131,10 @@ test "two slits make fringes, and closing either takes them away" {
 
 test "switching a slit starts the putt again, but only on a hole that has slits" {
   var play = Play.new(course.two_slits)
+  play.adjust(:harder)
   play.roll()
   play.switch_slit()
-  expect play.phase is :aiming and play.closed_slit == 0
+  expect play.phase is :aiming and play.closed_slit == 0 and play.shot.strength == 6
 
   var no_slits = near_the_cup()
   no_slits.switch_slit()
