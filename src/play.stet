@@ -9,6 +9,9 @@ pub type Phase = aiming | rolling | paused | sunk
 
 pub data Measurement { chance: Odds, is_hit: Bool }
 
+// All that a tick changes.
+data Snapshot { ball: Wave, peak: Odds }
+
 pub type Play {
   pub readonly hole: Hole,
   // These two are large and seldom change, and the view copies a Play at every event.
@@ -24,6 +27,8 @@ pub type Play {
   pub readonly peak: Odds = 0,
   // The latest measurement of this putt.
   pub readonly measured: Measurement? = none,
+  // What `undo_tick` goes back to.
+  before_tick: Frozen<Snapshot>? = none,
 }
   // The green that's drawn and the one that the wave rolls on are both this hole's, with the slit
   // that's closed now.
@@ -35,6 +40,11 @@ pub type Play {
     identical(@ball, Wave.new(@shot.packet(@hole.tee), @lawn.value))
       and @peak == 0
       and @measured is none
+  }
+
+  // Only the latest moment of a rolling wave can be undone, so a measurement never is.
+  claim if @before_tick is some(earlier) {
+    @phase is :rolling and identical(@ball, a_moment_later(earlier.ball, @medium.value))
   }
 
   // Only a measurement costs a stroke or finishes the hole, and nothing changes a finished one.
@@ -92,6 +102,7 @@ pub fn Play.return_to_tee(edit self) {
   @phase = :aiming
   @peak = 0
   @measured = none
+  @before_tick = none
 }
 
 pub fn Play.can_switch_slit(self) -> Bool { @phase is not :sunk and not @hole.slits.is_empty() }
@@ -113,21 +124,44 @@ pub fn Play.roll(edit self) {
 }
 
 pub fn Play.pause(edit self) {
-  claim if (old self).is_under_way() { identical(self, Play { ..old self, phase: :paused }) }
+  claim if (old self).is_under_way() {
+    identical(self, Play { ..old self, phase: :paused, before_tick: none })
+  }
 
-  if @phase is :rolling { @phase = :paused }
+  if @phase is not :rolling { return }
+  @phase = :paused
+  @before_tick = none
 }
 
 // Lets a moment pass on the clock.
 pub fn Play.tick(edit self) {
   claim if old @phase is not :rolling { identical(self, old self) }
   claim if old @phase is :rolling {
-    @phase is :rolling and identical(@ball, a_moment_later(old @ball, @medium.value))
+    @phase is :rolling
+      and identical(@ball, a_moment_later(old @ball, @medium.value))
+      and @peak == max(old @peak, @chance())
+      and @before_tick is some(earlier)
+      and identical(earlier.value, Snapshot { ball: old @ball, peak: old @peak })
   }
 
   if @phase is not :rolling { return }
+  @before_tick = Frozen.of(Snapshot { ball: copy @ball, peak: @peak })
   @ball.advance(@medium.value)
   @peak = max(@peak, @chance())
+}
+
+// Takes back a tick, if nothing has happened since.
+pub fn Play.undo_tick(edit self) {
+  claim identical(self, Play { ..old self, ball: @ball, peak: @peak, before_tick: none })
+  claim if old @before_tick is some(earlier) {
+    identical(@ball, earlier.ball) and @peak == earlier.peak
+  } else {
+    identical(self, old self)
+  }
+
+  earlier = @before_tick.take() else return
+  @ball = earlier.ball
+  @peak = earlier.peak
 }
 
 // Moves the wave on by one moment, and holds it there.
@@ -182,12 +216,14 @@ pub fn Play.measure(edit self) {
     phase: @phase,
     strokes: @strokes,
     measured: @measured,
+    before_tick: none,
   })
 
   if not @is_under_way() { return }
   chance = @chance()
   is_hit = odds.draw(chance)
   @strokes += 1
+  @before_tick = none
   @measured = Measurement { chance, is_hit }
   @ball.collapse(@lawn.value, was_in_cup: is_hit)
   if is_hit { @phase = :sunk }

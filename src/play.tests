@@ -57,6 +57,27 @@ test "a step is the same moment that a tick would have been" {
   expect stepped.phase is :paused and stepped.ball == ticked.ball
 }
 
+test "a tick can be undone once, with its peak" {
+  var play = Play.new(course.open_green)
+  play.roll()
+  for _ in 0..110 { play.tick() }  // The odds are still rising.
+  before = copy play
+  play.tick()
+  expect play.peak > before.peak
+  for _ in 0..2 {
+    play.undo_tick()
+    expect play.ball == before.ball and play.peak == before.peak
+  }
+}
+
+test "a miss can't be undone" {
+  var play = near_the_cup()
+  Random.below.answer_next(losing_ticket)
+  play.measure()
+  play.undo_tick()
+  expect play.chance() == 0 and play.strokes == 1
+}
+
 test "settings change only at the tee, and going back there keeps them and the strokes" {
   var play = Play.new(course.open_green)
   play.adjust(:wider)

@@ -27,12 +27,10 @@ const adjustment_keys: List<(tui.Key, Adjustment)> = [
   (:char('-'), :narrower),
 ]
 
-pub type App { game: Game, sheet: Sheet? = none, last_tick: Tick? = none }
+pub type App { game: Game, sheet: Sheet? = none, ticked_at: Duration? = none }
 
 // A page that covers the green. Time stands still behind it.
 type Sheet = help | scorecard
-
-type Tick { time: Duration, before: Frozen<Play> }
 
 pub fn App.new() -> App { App { game: Game.new() } }
 
@@ -57,15 +55,12 @@ pub fn show(edit app: App, support: ColorSupport) {
 // both. The key would then measure at odds that were never on the screen, so that tick is undone.
 fn keep_time(edit app: App) {
   if app.game.play.phase is :rolling and app.sheet is none and ui.every("tick", tick) {
-    app.last_tick = Tick { time: ui.elapsed(), before: Frozen.of(app.game.play) }
+    app.ticked_at = ui.elapsed()
     app.game.play.tick()
   }
 
   ui.intercept_keys(_ => {
-    if app.last_tick.take() is some(last) and last.time == ui.elapsed() {
-      app.game.play = last.before.value
-    }
-
+    if app.ticked_at.take() == ui.elapsed() { app.game.play.undo_tick() }
     false
   })
 }
