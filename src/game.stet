@@ -11,6 +11,13 @@ pub data Score {
   best: Int? = none,
 }
 
+// Whether this is `earlier` with one more stroke, which either missed or finished the hole.
+pub spec fn Score.is_a_stroke_after(self, earlier: Score) -> Bool {
+  strokes = earlier.spent + 1
+  (@spent == strokes and @best == earlier.best)
+    or (@spent == 0 and @best is some(best) and best == min(strokes, earlier.best else strokes))
+}
+
 type Card = List<Score> where it.size == course.holes.size
 
 // The current hole's entry in `card` is as it was on arrival. `score` brings it up to date.

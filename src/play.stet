@@ -185,7 +185,10 @@ fn a_moment_later(take ball: Wave, medium: Medium) -> Wave {
 
 // Spends a stroke to ask whether the ball is in the cup.
 pub fn Play.measure(edit self) {
-  claim if old @phase is :aiming | :sunk { identical(self, old self) }
+  claim if old @phase is :aiming | :sunk {
+    identical(self, old self) and Random.below.calls.size == 0
+  }
+
   claim if old @phase is :rolling | :paused {
     @strokes == old @strokes + 1 and Random.below.calls.size == 1
   }

@@ -37,6 +37,41 @@ pub fn App.new() -> App { App { game: Game.new() } }
 // This runs again after every key or timer, so change the state only inside a handler, such as
 // `if ui.is_pressed(…)` or `if ui.every(…)`.
 pub fn show(edit app: App, support: ColorSupport) {
+  // Only the student measures or steps, and only a measurement draws a ticket.
+  claim before Play.measure(_) {
+    last ui.is_pressed(key, _, _) returned true and key == :char('m')
+  }
+
+  claim before Play.step(_) {
+    last ui.is_pressed(key, _, _) returned true and key == :char('.')
+  }
+
+  claim Random.below.calls.size <= 1
+
+  // No key or timer changes a score, except that a ticket costs one stroke on the current hole.
+  claim every hole in 0..course.holes.size {
+    if hole == old app.game.index and Random.below.calls.size == 1 {
+      app.game.score(hole).is_a_stroke_after((old app.game).score(hole))
+    } else {
+      app.game.score(hole) == (old app.game).score(hole)
+    }
+  }
+
+  // A paused wave stays as it is until it's stepped, measured, given up or resumed by Space.
+  claim if old app.game.play.phase is :paused and app.game.play.phase is not :aiming {
+    Play.step called or Play.measure called or identical(app.game.play.ball, old app.game.play.ball)
+  }
+
+  claim if old app.game.play.phase is :paused and app.game.play.phase is :rolling {
+    any ui.is_pressed(key, _, _) returned is_down { is_down and key == :char(' ') }
+  }
+
+  // The meter and the picture are given the hole as this event has left it.
+  claim every picture.draw(_, drawn, _) returned _ { identical(drawn, app.game.play) }
+  claim every meter.show(chance, peak) returned _ {
+    chance == app.game.play.chance() and peak == app.game.play.peak
+  }
+
   keep_time(edit app)
   handle_play_keys(edit app.game.play)
   handle_course_keys(edit app)
@@ -54,6 +89,10 @@ pub fn show(edit app: App, support: ColorSupport) {
 // If a tick and a key fall due together, term_ui delivers the tick first and paints only after
 // both. The key would then measure at odds that were never on the screen, so that tick is undone.
 fn keep_time(edit app: App) {
+  claim every hole in 0..course.holes.size { app.game.score(hole) == (old app.game).score(hole) }
+  claim app.game.index == old app.game.index
+  claim if old app.game.play.phase is not :rolling { identical(app.game.play, old app.game.play) }
+
   if app.game.play.phase is :rolling and app.sheet is none and ui.every("tick", tick) {
     app.ticked_at = ui.elapsed()
     app.game.play.tick()
@@ -66,6 +105,17 @@ fn keep_time(edit app: App) {
 }
 
 fn handle_play_keys(edit play: Play) {
+  claim Random.below.calls.size <= 1 and play.strokes == old play.strokes + Random.below.calls.size
+  claim if (play.phase is :sunk) != (old play.phase is :sunk) { play.strokes != old play.strokes }
+  claim if old play.phase is :sunk { identical(play, old play) }
+  claim if old play.phase is :paused and play.phase is not :aiming {
+    Play.step called or Play.measure called or identical(play.ball, old play.ball)
+  }
+
+  claim if old play.phase is :paused and play.phase is :rolling {
+    any ui.is_pressed(key, _, _) returned is_down { is_down and key == :char(' ') }
+  }
+
   for (key, adjustment) in adjustment_keys {
     if ui.is_pressed(key) { play.adjust(adjustment) }
   }
@@ -81,6 +131,9 @@ fn handle_play_keys(edit play: Play) {
 }
 
 fn handle_course_keys(edit app: App) {
+  claim every hole in 0..course.holes.size { app.game.score(hole) == (old app.game).score(hole) }
+  claim app.game.play.phase is :aiming or identical(app.game.play, old app.game.play)
+
   for index in 0..course.holes.size {
     if ui.is_pressed(:char(Char(u8('1' + index)))) { app.game.go_to(index) }
   }
@@ -99,6 +152,8 @@ fn handle_course_keys(edit app: App) {
 }
 
 fn show_sheet(edit app: App) {
+  claim identical(app.game, old app.game)
+
   sheet = app.sheet else return
   (title, columns) = match sheet {
     :help => ("Quantum Mini Golf", 72)
