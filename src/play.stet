@@ -35,6 +35,9 @@ pub type Play {
   claim identical(@lawn.value, @hole.green(@closed_slit))
   claim identical(@medium.value, Medium.new(@lawn.value))
 
+  // The ball is never inside a wall.
+  claim @ball.is_outside_walls(@lawn.value) and @medium.has_walls_of(@lawn.value)
+
   // Nothing carries over from one putt to the next.
   claim if @phase is :aiming {
     identical(@ball, Wave.new(@shot.packet(@hole.tee), @lawn.value))
@@ -44,7 +47,9 @@ pub type Play {
 
   // Only the latest moment of a rolling wave can be undone, so a measurement never is.
   claim if @before_tick is some(earlier) {
-    @phase is :rolling and identical(@ball, a_moment_later(earlier.ball, @medium.value))
+    @phase is :rolling
+      and identical(@ball, a_moment_later(earlier.ball, @medium.value))
+      and earlier.ball.is_outside_walls(@lawn.value)
   }
 
   // Only a measurement costs a stroke or finishes the hole, and nothing changes a finished one.

@@ -45,10 +45,46 @@ data Link { first: Int, second: Int }
 // A green, in the form that a step needs.
 pub type Medium { link_sets: List<List<Link>>, phase_turns: Grid<Complex> }
 
+spec fn Link.is_open_on(self, lawn: Green) -> Bool {
+  0 <= @first < @second < cell_count
+    and (@second == @first + 1 or @second == @first + green.width)
+    and lawn.terrain[@first] is not :wall
+    and lawn.terrain[@second] is not :wall
+}
+
+spec fn are_open_on(link_sets: [List<Link>], lawn: Green) -> Bool {
+  every links in link_sets {
+    every link in links { link.is_open_on(lawn) }
+  }
+}
+
+// No link enters a wall or jumps over one, and nothing happens inside one.
+pub spec fn Medium.has_walls_of(self, lawn: Green) -> Bool {
+  are_open_on(@link_sets, lawn) and every cell in 0..cell_count {
+    if lawn.terrain[cell] is :wall { @phase_turns[cell] == Complex { re: 1.0, im: 0.0 } }
+  }
+}
+
+spec fn are_zero_in_walls(amplitudes: [Complex], lawn: Green) -> Bool {
+  amplitudes.size == cell_count and every cell in 0..cell_count {
+    if lawn.terrain[cell] is :wall { amplitudes[cell] == Complex { re: 0.0, im: 0.0 } }
+  }
+}
+
+pub spec fn Wave.is_outside_walls(self, lawn: Green) -> Bool {
+  are_zero_in_walls(@amplitudes, lawn)
+}
+
 pub fn Medium.new(lawn: Green) -> Medium {
+  claim result.has_walls_of(lawn)
+
   var link_sets = List.filled(4, List<Link>())
   for row in 0..green.depth {
+    invariant are_open_on(link_sets, lawn)
+
     for column in 0..green.width {
+      invariant are_open_on(link_sets, lawn)
+
       first = cell_at(column, row)
       if lawn.terrain[first] is :wall { continue }
 
@@ -70,7 +106,7 @@ pub fn Medium.new(lawn: Green) -> Medium {
 
 fn phase_turn(terrain: green.Terrain) -> Complex {
   match terrain {
-    :wall => polar(1.0, 0.0)
+    :wall => Complex { re: 1.0, im: 0.0 }
     :barrier(height) | :grass(height) => polar(1.0, -height * step_time)
   }
 }
@@ -83,6 +119,8 @@ pub type Wave { pub readonly amplitudes: Grid<Complex> }
 // Returns a Gaussian wave packet, tapered to zero at `packet_reach`.
 pub fn Wave.new(packet: Packet, lawn: Green) -> Wave {
   require packet.velocity.x.abs() < 2.0, packet.velocity.y.abs() < 2.0
+
+  claim result.is_outside_walls(lawn)
 
   // On a grid, wave number k travels at 2 sin k and not at 2k. Inverting that for each axis sends
   // the wave where it was aimed.
@@ -115,6 +153,10 @@ pub fn Wave.advance(edit self, medium: Medium) {
   claim Wave.rescale called
   claim before Wave.rescale(ball, total) {
     identical(total, ball.total()) and (total - 1.0).abs() <= 1e-10
+  }
+
+  claim every lawn: Green {
+    if medium.has_walls_of(lawn) and (old self).is_outside_walls(lawn) { @is_outside_walls(lawn) }
   }
 
   for _ in 0..steps_per_moment { step(edit @amplitudes, medium) }
@@ -162,6 +204,7 @@ pub fn Wave.collapse(edit self, lawn: Green, was_in_cup: Bool) {
   }
 
   claim @keeps_shape_of(old self, lawn, was_in_cup)
+  claim if (old self).is_outside_walls(lawn) { @is_outside_walls(lawn) }
 
   @rescale(@probability_on_side(lawn, was_in_cup))
   for cell in 0..cell_count {
@@ -171,15 +214,32 @@ pub fn Wave.collapse(edit self, lawn: Green, was_in_cup: Bool) {
 
 // Makes the total probability 1, given what it is now.
 fn Wave.rescale(edit self, total: F64) {
-  require total > 0.0
+  // This keeps the factor finite. Odds of 0.01%, the least that can hit, leave a total of 5e-5.
+  require 1e-30 <= total <= 1e30
+
+  claim every cell in 0..cell_count {
+    if (old @amplitudes)[cell] == zero { @amplitudes[cell] == zero }
+  }
 
   factor = 1.0 / total.sqrt()
+  prove total.sqrt() > 0.0
+  prove factor.is_finite()
+  prove every x: F64 {
+    if x == 0.0 { x * factor == 0.0 }
+  }
+
   for edit amplitude in @amplitudes {
     amplitude = Complex { re: amplitude.re * factor, im: amplitude.im * factor }
   }
 }
 
 fn step(edit amplitudes: [Complex], medium: Medium) {
+  claim every lawn: Green {
+    if medium.has_walls_of(lawn) and are_zero_in_walls(old amplitudes, lawn) {
+      are_zero_in_walls(amplitudes, lawn)
+    }
+  }
+
   for links in medium.link_sets { flow_for_half_step(edit amplitudes, links) }
   for cell, turn in medium.phase_turns { amplitudes[cell] = amplitudes[cell].times(turn) }
   for links in reverse medium.link_sets { flow_for_half_step(edit amplitudes, links) }
@@ -187,6 +247,12 @@ fn step(edit amplitudes: [Complex], medium: Medium) {
 
 // Two cells by themselves have the exact solution a' = a cos t + i b sin t, and the same for b.
 fn flow_for_half_step(edit amplitudes: [Complex], links: [Link]) {
+  claim every lawn: Green {
+    if (every link in links { link.is_open_on(lawn) }) and are_zero_in_walls(old amplitudes, lawn) {
+      are_zero_in_walls(amplitudes, lawn)
+    }
+  }
+
   cos = (step_time / 2.0).cos()
   sin = (step_time / 2.0).sin()
   for link in links {
