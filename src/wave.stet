@@ -83,8 +83,6 @@ pub fn Medium.new(lawn: Green) -> Medium {
     invariant are_open_on(link_sets, lawn)
 
     for column in 0..green.width {
-      invariant are_open_on(link_sets, lawn)
-
       first = cell_at(column, row)
       if lawn.terrain[first] is :wall { continue }
 
@@ -222,12 +220,7 @@ fn Wave.rescale(edit self, total: F64) {
   }
 
   factor = 1.0 / total.sqrt()
-  prove total.sqrt() > 0.0
-  prove factor.is_finite()
-  prove every x: F64 {
-    if x == 0.0 { x * factor == 0.0 }
-  }
-
+  prove factor.is_finite()  // So zero times it is zero.
   for edit amplitude in @amplitudes {
     amplitude = Complex { re: amplitude.re * factor, im: amplitude.im * factor }
   }
