@@ -1,6 +1,7 @@
 import runtime
 import sim
 import tasks
+import ./course
 import ./green { Feature, circle, rectangle }
 
 fn green_with(features: [Feature]) -> Green { Green.new(features, circle(120.0, 40.0, 10.0)) }
@@ -74,6 +75,30 @@ test "the wave agrees with a plain solver, among walls and barriers" {
   }
 
   expect misplaced < 0.01
+}
+
+// The most that the odds of any experiment could differ between two waves. Unlike a comparison of
+// densities, it sees a wrong phase before that has moved any probability.
+fn difference(a: [Complex], b: [Complex]) -> F64 {
+  var re = 0.0, im = 0.0
+  for cell in 0..cell_count {
+    re += a[cell].re * b[cell].re + a[cell].im * b[cell].im
+    im += a[cell].re * b[cell].im - a[cell].im * b[cell].re
+  }
+
+  (1.0 - re * re - im * im).abs().sqrt()
+}
+
+test "the wave agrees with a plain solver on every hole, in its dips too" {
+  lawn = course.holes[each(0..course.holes.size)].green()
+
+  // This crosses from column 48 to 88, where each hole has its features.
+  packet = packet_at(48.0, (1.6, 0.3), 3.0)
+  var expected = Wave.new(packet, lawn).amplitudes
+  for _ in 0..50 { expected = plain_moment(expected, lawn) }
+
+  // Splitting the step into parts accounts for about 0.01.
+  expect difference(rolled(packet, lawn, 25.0).amplitudes, expected) < 0.02
 }
 
 test "a free wave travels at the velocity that it was given" {
