@@ -91,32 +91,75 @@ test "settings change only at the tee, and going back there keeps them and the s
   expect play.strokes == 1 and play.measured is none
 }
 
-type Action = adjust(Adjustment) | roll | pause | wait | step | measure | return_to_tee
-type Actions = List<Action> where it.size <= 12
+type Action =
+  | adjust(Adjustment)
+  | roll
+  | pause
+  | wait
+  | undo_tick
+  | step
+  | measure
+  | miss
+  | switch_slit
+  | return_to_tee
 
-test "whatever the student does, the wave is whole and the meter is right" (actions: Actions) {
-  var play = near_the_cup()
+type Actions = List<Action> where it.size <= 12
+type HoleIndex = Int where 0 <= it < course.holes.size
+
+// Takes each action, and then adds up the wave and the cup in a plain way.
+fn Play.act_and_check(edit self, actions: [Action]) {
   for action in actions {
     match action {
-      :adjust(adjustment) => play.adjust(adjustment)
-      :roll => play.roll()
-      :pause => play.pause()
-      :wait => for _ in 0..5 { play.tick() }
-      :step => play.step()
-      :measure => play.measure()
-      :return_to_tee => play.return_to_tee()
+      :adjust(adjustment) => @adjust(adjustment)
+      :roll => @roll()
+      :pause => @pause()
+      :wait => for _ in 0..5 { @tick() }
+      :undo_tick => @undo_tick()
+      :step => @step()
+      :measure => @measure()
+      :miss => if @is_under_way() {
+        Random.below.answer_next(losing_ticket)
+        @measure()
+      }
+      :switch_slit => @switch_slit()
+      :return_to_tee => @return_to_tee()
     }
 
+    cup = @hole.cup
     var total = 0.0, in_cup = 0.0
-    for cell, amplitude in play.ball.amplitudes {
+    for cell, amplitude in @ball.amplitudes {
       density = amplitude.re.powi(2) + amplitude.im.powi(2)
       total += density
-      if (F64(cell % 160) - 111.5).hypot(F64(cell / 160) - 39.5) < 12.0 { in_cup += density }
+      (x, y) = (F64(cell % 160) + 0.5, F64(cell / 160) + 0.5)
+      if (x - cup.center.x).hypot(y - cup.center.y) < cup.radius { in_cup += density }
     }
 
     expect total.is_near(1.0, 1e-12)
-    expect (F64(play.chance()) / 10_000.0).is_near(in_cup, 0.0000501)
+    expect (F64(@chance()) / 10_000.0).is_near(in_cup, 0.0000501)
   }
+}
+
+test "whatever the student does, the wave is whole and the meter is right" (actions: Actions) {
+  var play = near_the_cup()
+  play.act_and_check(actions)
+}
+
+test "that holds on any hole, with the tee moved to the rim" (index: HoleIndex, actions: Actions) {
+  // From there the cup holds some of the wave at once, and again after each return to the tee.
+  hole = course.holes[index]
+  tee = green.Point { ..hole.cup.center, x: hole.cup.center.x - hole.cup.radius }
+  var play = Play.new(Hole { ..hole, tee })
+  expect 1000 < play.chance() < 9000
+  play.act_and_check([Action.roll] + actions)
+}
+
+test "it holds on every hole from the real tee, through misses and with each slit closed" {
+  hole = course.holes[each(0..course.holes.size)]
+  var play = Play.new(hole, shot: Shot { aim: 20, strength: 7 })
+  for _ in 0..each(0..=hole.slits.size) { play.switch_slit() }
+  play.roll()
+  for _ in 0..30 { play.act_and_check([:wait, :wait, :miss]) }
+  expect play.strokes == 30 and play.peak > 10
 }
 
 // Putts at the two slits after switching them this often, and returns the probability in each row
