@@ -1,5 +1,6 @@
 import ./course
 import ./green { circle, rectangle }
+import ./shot { Shot }
 
 type Pixels = Int where 1 <= it <= 500
 
@@ -72,4 +73,135 @@ test "with few colors or none, characters show the wave and the course" {
   draw(edit frame, Play.new(course.tunnel), each(ColorSupport.ansi16, :no_color))
   expect frame.text().lines()[8]
     == "█      .:-=+**####**+=-:.         ▒       O            O                       █"
+}
+
+// None of these looks the same upside down or in a mirror.
+type Scene = off_the_rail | upper_slit_closed | lower_slit_closed | after_a_miss | in_the_bowl
+
+fn Scene.play(self) -> Play {
+  var play = match self {
+    :off_the_rail => Play.new(course.bank_shot, shot: Shot { aim: 42, strength: 9, spread: 8 })
+    :upper_slit_closed => Play.new(course.two_slits, closed_slit: 0)
+    :lower_slit_closed => Play.new(course.two_slits, closed_slit: 1)
+    :after_a_miss => Play.new(course.tunnel, shot: Shot { aim: 10, strength: 9 })
+    :in_the_bowl => Play.new(course.bowl, shot: Shot { aim: 90, strength: 2 })
+  }
+
+  play.roll()
+  for _ in 0..70 { play.tick() }
+  if self is :after_a_miss {
+    Random.below.answer_next(9999)
+    play.measure()
+  }
+
+  play
+}
+
+// Draws the picture, and returns the colors that a terminal would show, as rows of pixels.
+fn colors_on_screen(play: Play, size: (Int, Int)) -> List<List<tui.Color>> {
+  var frame = Frame.new(size), rows = List<List<tui.Color>>()
+  draw(edit frame, play, :true_color)
+  for runs in frame.runs() {
+    var upper = List<tui.Color>(), lower = List<tui.Color>()
+    for run in runs {
+      for character in run.text.chars {
+        expect character == '▀'
+        upper.push(run.style.color)
+        lower.push(run.style.background)
+      }
+    }
+
+    rows.append([upper, lower])
+  }
+
+  rows
+}
+
+fn color_of(pixel: Pixel) -> tui.Color { palette.stacked(pixel, pixel, :true_color).style.color }
+
+fn lightness(color: tui.Color) -> Int {
+  :rgb(red, green_part, blue) = color else panic("it isn't a true color")
+  2 * Int(red) + 7 * Int(green_part) + Int(blue)
+}
+
+test "with a pixel for each cell, the walls are where they are, and likelier is brighter" {
+  play = each(Scene.all).play()
+  shown = colors_on_screen(play, (160, 40))
+  var grass = List<(F64, Int)>()
+  for cell, terrain in play.lawn.terrain {
+    color = shown[cell / 160][cell % 160]
+    expect (color == :rgb(138, 128, 118)) == (terrain is :wall)
+    if surface_of(play.lawn.value, cell) is :grass {
+      grass.push((play.ball.density(cell), lightness(color)))
+    }
+  }
+
+  grass.sort_by(((density, _)) => density)
+  lightnesses = grass.map(((_, it)) => it)
+  expect lightnesses.is_sorted() and lightnesses[0] < 300 and lightnesses[grass.size - 1] > 2000
+}
+
+// A plain version of one pixel, which is `width` by `height` cells.
+fn plain_pixel(play: Play, middle: Point, width: F64, height: F64, typical: F64) -> Pixel {
+  var surface = Surface.grass, density = 0.0
+  (middle_column, middle_row) = (middle.x.to_int_clamped(), middle.y.to_int_clamped())
+  for row in max(middle_row - 2, 0)..min(middle_row + 3, 80) {
+    for column in max(middle_column - 2, 0)..min(middle_column + 3, 160) {
+      cell = row * 160 + column
+      across = (F64(column) + 0.5 - middle.x).abs()
+      down = (F64(row) + 0.5 - middle.y).abs()
+      density += play.ball.density(cell) * max(1.0 - across, 0.0) * max(1.0 - down, 0.0)
+      is_in_column = column == middle_column or across < width / 2.0
+      is_in_row = row == middle_row or down < height / 2.0
+      if is_in_column and is_in_row {
+        surface = palette.more_prominent(surface, surface_of(play.lawn.value, cell))
+      }
+    }
+  }
+
+  Pixel { surface, glow: glow(density, typical) }
+}
+
+test "in a small window or a large one, each pixel shows the cells that are under it" {
+  play = each(Scene.all).play()
+  (columns, rows) = each((80, 19), (211, 47))
+  (width, height) = (160.0 / F64(columns), 40.0 / F64(rows))
+  typical = typical_density(play.ball)
+  for y, colors in colors_on_screen(play, (columns, rows)) {
+    expect colors.size == columns
+    for x, color in colors {
+      middle = Point { x: (F64(x) + 0.5) * width, y: (F64(y) + 0.5) * height }
+      expect color == color_of(plain_pixel(play, middle, width, height, typical))
+    }
+  }
+}
+
+test "Bank Shot in characters: the wave meets the top rail, clear of the wall" {
+  var frame = Frame.new((64, 14))
+  draw(edit frame, Scene.off_the_rail.play(), :no_color)
+  expect frame.text() == """
+    ████████████████████████████████████████████████████████████████
+    █                     ..:-==++***++=--:..                      █
+    █                     ...:--=======--:...                      █
+    █                       ...::-----:::..                        █
+    █                         ...........       OOOOO              █
+    █                           ███           OO    OOO            █
+    █                           ███          O        OO           █
+    █                           ███          O        OO           █
+    █                           ███           OO    OOO            █
+    █                           ███             OOOOO              █
+    █                           ███                                █
+    █                           ███                                █
+    █                           ███                                █
+    ████████████████████████████████████████████████████████████████
+    """
+}
+
+test "in an odd window the green is in the middle" {
+  (size, margins) = each(((100, 10), (20, 0)), ((40, 25), (0, 5)))
+  var frame = Frame.new(size)
+  draw(edit frame, Play.new(course.open_green), :true_color)
+  lines = frame.text().lines()
+  expect lines.find_where(line => not line.is_blank()) == margins.1
+  expect lines[margins.1].find_bytes("▀") == margins.0
 }
