@@ -11,9 +11,9 @@ fn Student.new() -> Student {
   Student { session: ui.Session.new((80, 24)), app: App.new() }
 }
 
-fn Student.look(edit self) -> Text {
+fn Student.look(edit self, support: ColorSupport = :true_color) -> Text {
   @session
-    .render((edit provider) => with ui.View = edit provider { show(edit @app, :true_color) })
+    .render((edit provider) => with ui.View = edit provider { show(edit @app, support) })
     .text()
 }
 
@@ -64,12 +64,28 @@ fn meter_text(screen: Str) -> Text {
   rest.words().first() else panic("the meter is blank")
 }
 
+fn hundredths(percent: Str) -> Int {
+  percent.replace(".", "").trim_suffix("%").to_int() else panic("not a number")
+}
+
+// Expects the meter's number, bar and peak to be these, in a window that's 80 columns wide.
+fn expect_meter(screen: Str, chance: Int, peak: Int) {
+  row = screen.lines().first_where(line => line.starts_with("In the cup")) else panic("no meter")
+  expect hundredths(meter_text(row)) == chance
+  expect hundredths(row.words().last() else panic("no peak")) == peak
+
+  // The bar has 48 columns, and is rounded down to an eighth of one.
+  blocks = "▏▎▍▌▋▊▉█".char_list()
+  eighths = row.char_list().sum(char => (blocks.find(char) else -1) + 1)
+  expect eighths == chance * 48 * 8 / 10_000
+}
+
 test "a measurement is decided by the number on the screen" {
   var student = Student.new()
   student.press(" ")
   student.wait(120)
   shown = meter_text(student.look())
-  winning_tickets = shown.replace(".", "").trim_suffix("%").to_int() else panic("not a number")
+  winning_tickets = hundredths(shown)
   expect winning_tickets > 1000
 
   is_lucky = each(true, false)
@@ -92,6 +108,20 @@ test "after a miss the meter reads zero, and remembers the peak" {
   Random.below.answer_next(9999)
   student.press("m")
   expect meter_text(student.look()) == "0.00%" and student.look().contains("peak  {shown}")
+}
+
+test "the bar follows the odds: down from the peak, empty after a miss and full after a hit" {
+  var student = Student.new()
+  student.press(" ")
+  student.wait(160)
+  play = copy student.app.game.play
+  expect 1000 < play.chance() < play.peak - 500
+  expect_meter(student.look(), play.chance(), play.peak)
+
+  is_lucky = each(true, false)
+  Random.below.answer_next(if is_lucky { 0 } else { 9999 })
+  student.press("m")
+  expect_meter(student.look(), if is_lucky { 10_000 } else { 0 }, play.peak)
 }
 
 test "measuring on the tee does nothing" {
@@ -126,6 +156,16 @@ test "s closes a slit, and is offered only where there is one" {
   expect not student.look().contains("s slits")
   student.press("4s")
   expect student.look().contains("s slits") and student.app.game.play.closed_slit == 0
+}
+
+test "a closed slit is drawn as wall, and an open one isn't" {
+  var student = Student.new()
+  student.press("4")
+  for closed in [(false, false), (true, false), (false, true), (false, false)] {
+    rows = student.look(:no_color).lines().map(line => line.char_list())
+    expect (rows[8][31] == '█', rows[12][31] == '█') == closed
+    student.press("s")
+  }
 }
 
 test "time stands still behind the help and the scorecard, and nothing is measured" {
