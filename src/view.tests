@@ -183,6 +183,22 @@ test "time stands still behind the help and the scorecard, and nothing is measur
   expect not student.look().contains("Esc close") and student.app.game != before
 }
 
+test "the scorecard shows an unfinished hole's strokes, and leaves them out of the total" {
+  var student = Student.new()
+  student.press(" mm3c")
+  screen = student.look()
+  expect screen.contains("1. Open Green      2        -  2 so far")
+  expect screen.contains("0 finished         0        0  even par")
+}
+
+test "q quits from the help and the scorecard too" {
+  var student = Student.new()
+  student.press(each("?", "c"))
+  expect not student.session.has_quit()
+  student.press("q")
+  expect student.session.has_quit()
+}
+
 test "a whole round ends with the scorecard" {
   var student = Student.new()
   for _ in 0..9 {
@@ -224,5 +240,69 @@ test "any keys in any window keep the wave whole" (keys: Keys, columns: u8, rows
     student.press(choices[key % choices.size])
     student.wait(1)
     expect student.app.game.play.ball.total().is_near(1.0, 1e-12)
+  }
+}
+
+table Key | sent: Str {
+  space   | " "
+  dot     | "."
+  lucky_m | "m"
+  other_m | "m"
+  r       | "r"
+  s       | "s"
+  plus    | "+"
+  one     | "1"
+  four    | "4"
+  unused  | "x"
+}
+
+// When a key comes: before the next tick, just as that falls due, or once it has been painted.
+type Timing = early | with_tick | after_tick
+type Presses = List<(Key, Timing)> where it.size <= 10
+
+// What README.md says that a key does.
+fn Game.press(edit self, key: Key) {
+  match key {
+    :space => if @play.phase is :rolling { @play.pause() } else { @play.roll() }
+    :dot => @play.step()
+    :lucky_m | :other_m => @play.measure()
+    :r => @play.return_to_tee()
+    :s => @play.switch_slit()
+    :plus => @play.adjust(:wider)
+    :one => @go_to(0)
+    :four => @go_to(3)
+    :unused => {}
+  }
+}
+
+test "a key acts on the wave that was last painted, whenever it comes" (presses: Presses) {
+  var student = Student.new()
+  student.app.game.play.roll()
+  for _ in 0..100 { student.app.game.play.tick() }  // Each moment now changes the odds.
+  var expected = copy student.app.game
+  _ = student.look()
+
+  for (key, timing) in presses {
+    if timing is not :early { student.session.advance(tick) }
+    if timing is :after_tick {
+      _ = student.look()
+      expected.play.tick()
+    }
+
+    if key is :lucky_m | :other_m and expected.play.is_under_way() {
+      for _ in 0..2 {
+        Random.below.answer_next(if key is :lucky_m { 0 } else { 9999 })
+      }
+    }
+
+    student.press(key.sent)
+    expected.press(key)
+    play = expected.play
+    screen = student.look()
+    expect student.app.game.play.ball == play.ball and student.app.game.play.phase == play.phase
+    expect_meter(screen, play.chance(), play.peak)
+    expect screen.contains("{play.hole.name}  Par {play.hole.par}  Strokes {play.strokes} ")
+    expect screen.contains("Paused") == (play.phase is :paused)
+    expect screen.contains("You measured at") == (play.measured is not none)
   }
 }
