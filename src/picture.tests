@@ -51,6 +51,21 @@ test "the aim line shows the direction, until the putt" {
   expect pixels_of(play, viewport).all(row => row.all(pixel => pixel.surface is not :aim))
 }
 
+test "the aim line ends where the middle of the wave goes" {
+  hole = course.Hole { ..course.open_green, tee: Point { x: 80.0, y: 40.0 } }
+  var play = Play.new(hole, shot: Shot { aim: each(-150, -20, 30, 170), strength: 4 })
+  end = aim_line(play)[8]
+  play.roll()
+  for _ in 0..64 { play.tick() }
+  var mean = Point { x: 0.0, y: 0.0 }
+  for cell in 0..green.cell_count {
+    mean.x += play.ball.density(cell) * green.center_of(cell).x
+    mean.y += play.ball.density(cell) * green.center_of(cell).y
+  }
+
+  expect mean.distance_to(end) < 1.0
+}
+
 test "any window can be drawn, with the aim running off the green" {
   var play = Play.new(course.open_green)
   for _ in 0..each(45, 90, 135) { play.adjust(:turn_left) }

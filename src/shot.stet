@@ -66,3 +66,11 @@ test "an aim of 90 degrees is up the screen" {
   velocity = Shot { aim: 90, strength: 9 }.velocity()
   expect velocity.x.is_near(0.0, 1e-12) and velocity.y.is_near(-1.8, 1e-12)
 }
+
+test "every aim putts in the direction that the header gives, at the same speed" {
+  for aim in -179..=180 {
+    velocity = Shot { aim, strength: 9 }.velocity()
+    expect (-velocity.y).atan2(velocity.x).to_degrees().is_near(F64(aim), 1e-9)
+    expect velocity.x.hypot(velocity.y).is_near(1.8, 1e-12)
+  }
+}
