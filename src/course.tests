@@ -69,6 +69,37 @@ test "Narrow Gap: a harder putt and a tighter ball both help" {
   expect peak(narrow_gap, Shot { strength: 9, spread: 9 }) < 0.7 * best
 }
 
+// Returns the rows in which a column isn't wall.
+fn open_rows(lawn: Green, column: Int) -> List<Int> {
+  List
+    .filled_by(green.depth, row => row)
+    .filter(row => lawn.terrain[green.cell_at(column, row)] is not :wall)
+}
+
+test "Two Slits: the slits are the only ways through, and closing one seals all of it" {
+  column = each(62, 63)
+  upper = List.filled_by(9, row => 27 + row)
+  lower = List.filled_by(9, row => 44 + row)
+  expect open_rows(two_slits.green(), column) == upper + lower
+  expect open_rows(two_slits.green(0), column) == lower
+  expect open_rows(two_slits.green(1), column) == upper
+}
+
+test "Narrow Gap: the gap is the only way through" {
+  expect open_rows(narrow_gap.green(), each(62..66)) == List.filled_by(12, row => 34 + row)
+}
+
+test "there's no way around a barrier, so what gets past one has gone through it" {
+  lawn = each(tunnel, echo_chamber, crystal).green()
+  for cell, terrain in lawn.terrain {
+    if terrain is :barrier(_) {
+      for neighbor in [cell - green.width, cell + green.width] {
+        expect lawn.terrain[neighbor] == terrain or lawn.terrain[neighbor] is :wall
+      }
+    }
+  }
+}
+
 test "The Tunnel: the barrier is above the hardest putt's energy, and more energy leaks more" {
   [:barrier(_, height)] = tunnel.features else panic("it has one barrier")
   speed = Shot { strength: 9 }.velocity().x
