@@ -54,6 +54,18 @@ fn word_after(screen: Str, label: Str) -> Text {
   rest.words().first() else panic("nothing follows the label")
 }
 
+test "the wave is in color if the terminal has it, and in characters under NO_COLOR" {
+  run_as_written()
+  has_color = each(true, false)
+  Env.vars["TERM"] = "xterm-256color"
+  if not has_color { Env.vars["NO_COLOR"] = "1" }
+  Stdin.after(1s, "q")
+  expect main() == 0
+
+  screen = painted_screens().first_where(shown => shown.contains("Strokes")) else panic("no screen")
+  expect screen.contains("▀") == has_color and screen.contains("*####*") == not has_color
+}
+
 test "a measurement uses the odds that were last painted, even at the instant of a tick" {
   run_as_written()
   measured_at = 1s + 33ms * 90 + each(-1ms, 0ms, 1ms)

@@ -122,6 +122,7 @@ test "the bar follows the odds: down from the peak, empty after a miss and full 
   Random.below.answer_next(if is_lucky { 0 } else { 9999 })
   student.press("m")
   expect_meter(student.look(), if is_lucky { 10_000 } else { 0 }, play.peak)
+  expect student.look().contains("You measured at {odds.percent(play.chance())}.")
 }
 
 test "measuring on the tee does nothing" {
@@ -189,6 +190,19 @@ test "the scorecard shows an unfinished hole's strokes, and leaves them out of t
   screen = student.look()
   expect screen.contains("1. Open Green      2        -  2 so far")
   expect screen.contains("0 finished         0        0  even par")
+}
+
+test "a hit is judged against par, and playing again doesn't spoil the scorecard" {
+  var student = Student.new()
+  student.press(" mm")
+  while student.app.game.play.chance() == 0 { student.app.game.play.tick() }
+  Random.below.answer_next(0)
+  student.press("m")
+  expect student.look().contains("That's a bogey, with 3 strokes.")
+
+  student.press("1 mc")
+  expect student.look().contains("1. Open Green      2        3  a bogey")
+  expect student.look().contains("1 finished         2        3  1 over par")
 }
 
 test "q quits from the help and the scorecard too" {
