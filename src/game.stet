@@ -1,6 +1,7 @@
 // A round of the course: which hole is being played, and the score on each.
 import ./course
 import ./play { Play }
+import ./shot { Shot }
 
 pub type HoleIndex = Int where 0 <= it < course.holes.size
 
@@ -45,6 +46,10 @@ pub fn Game.go_to(edit self, index: HoleIndex) {
   }
 
   claim @index == index and @play.strokes == @card[index].spent
+
+  // Every hole starts on its own tee, with the usual settings and its slits open.
+  claim identical(@play.hole, course.holes[index]) and @play.phase is :aiming
+  claim @play.shot == Shot {} and @play.closed_slit is none
 
   @card[@index] = @score(@index)
   @index = index

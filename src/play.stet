@@ -88,7 +88,11 @@ pub fn Play.new(
 }
 
 // The odds on the meter. They aren't stored, so they can't fall behind the wave.
-pub fn Play.chance(self) -> Odds { odds.nearest(@ball.probability_in_cup(@lawn.value)) }
+pub fn Play.chance(self) -> Odds {
+  claim (F64(result) - @ball.probability_in_cup(@lawn.value) * 10_000.0).abs() <= 0.500001
+
+  odds.nearest(@ball.probability_in_cup(@lawn.value))
+}
 
 pub fn Play.is_under_way(self) -> Bool { @phase is :rolling | :paused }
 
