@@ -33,20 +33,35 @@ Schrödinger's equation on a grid of 160 by 80 cells, as the top of src/wave.ste
 - A measurement draws one of 10,000 tickets, and sinks the ball exactly when the ticket is below the
   odds at that instant, in hundredths of a percent. That the tickets are equally likely is assumed
   of the system's random numbers.
-- Turning a probability into odds rounds it to the nearest 0.01%.
-- A miss leaves the wave zero in every cell of the cup.
-- Measuring a wave that's been putted costs one stroke. Aiming, putting, pausing, stepping, waiting,
-  closing a slit and going back to the tee cost none.
-- Leaving an unfinished hole and coming back keeps its strokes.
-- The clock doesn't move a wave that's paused, on the tee or in the hole.
+- Those odds are the sum over the cup, rounded to the nearest 0.01%, and the meter is handed the
+  same odds. The sum itself, and what the meter draws, are only tested.
+- A miss leaves the wave zero in every cell of the cup, and multiplies all the rest by one real
+  number, so it keeps its shape. That the total is then 1 is only tested.
+- The wave is always zero inside walls, and rolls on this hole's green with the slit that's closed
+  now. That none of it turns up behind a wall is only tested.
+- Only `m` measures. Measuring a wave that's been putted costs one stroke, and only that can finish a
+  hole. No other key and no timer changes any hole's score, even by leaving and coming back.
+- The clock doesn't move a wave that's paused, on the tee or in the hole. A paused wave stays as it
+  is until it's stepped, measured or given up, and only Space resumes it. Only `.` steps it, and a
+  step or a tick is one moment of the solver.
+- A tick that was never painted is taken back before a key acts. It's proved that this only puts the
+  wave and the peak back by one moment, and never undoes a measurement. Choosing when to do it is
+  only tested.
+
+The proofs are about calls that return. Those about keys trust term_ui to say which was pressed, and
+only say what a key can't do. That each key does its job is tested.
 
 ## What's checked as it runs
-Every moment, the total probability must still be within 1e-10 of 1. What rounding has added is then
-divided out, so it can't build up.
+Every moment, the total probability must still be within 1e-10 of 1, or the moment panics. What
+rounding has added is then divided out, so it can't build up. It's proved that no moment skips this
+check or uses a looser limit, and tested that a leak just over the limit sets it off.
 
 ## What's only tested
-- Adding up the probability in the cup, and rescaling the rest evenly after a miss.
-- The physics. It's compared with a separate plain solver, with the textbook's speed, spreading and
-  tunneling, and with where two slits should put their fringes. Nothing gets through a wall.
+- That the wave stays whole and the odds match a plain sum over the cup, on every hole.
+- The physics. It's compared with a separate plain solver on every hole, with the textbook's speed,
+  spreading and tunneling, and with where two slits should put their fringes. Nothing gets through a
+  wall, and there's no way around a barrier or a closed slit.
 - That each hole can be played in par on average, and shows the effect that it's there for.
-- The scorecard, the screen and the keys, including that the odds last painted are the ones that decide.
+- The picture, whose pixels are compared with the wave and the green in windows of three sizes.
+- The meter's number and bar, the scorecard and the keys, including that the odds last painted are
+  the ones that decide. A terminal that lags may still be showing older ones.
