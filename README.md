@@ -38,15 +38,14 @@ Schrödinger's equation on a grid of 160 by 80 cells, as the top of src/wave.ste
 - A miss leaves the wave zero in every cell of the cup, and multiplies all the rest by one real
   number, so it keeps its shape. That the total is then 1 is only tested.
 - The wave is always zero inside walls, and rolls on this hole's green with the slit that's closed
-  now. That none of it turns up behind a wall is only tested.
+  now. Laying out that green, and that none of the wave turns up behind a wall, are only tested.
 - Only `m` measures. Measuring a wave that's been putted costs one stroke, and only that can finish a
   hole. No other key and no timer changes any hole's score, even by leaving and coming back.
 - The clock doesn't move a wave that's paused, on the tee or in the hole. A paused wave stays as it
   is until it's stepped, measured or given up, and only Space resumes it. Only `.` steps it, and a
   step or a tick is one moment of the solver.
-- A tick that was never painted is taken back before a key acts. It's proved that this only puts the
-  wave and the peak back by one moment, and never undoes a measurement. Choosing when to do it is
-  only tested.
+- Taking back a tick only puts the wave and the peak back by one moment, and never undoes a
+  measurement. That the view does so just when a key comes before the tick is painted is only tested.
 
 The proofs are about calls that return. Those about keys trust term_ui to say which was pressed, and
 only say what a key can't do. That each key does its job is tested.
