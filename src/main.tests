@@ -1,6 +1,8 @@
 // These tests run the real main on a fake terminal. Time is simulated, so waiting takes no time.
+import sim
 import sockets { FakeSignals }
 import system { FakeEnv, FakeLog, FakeStdin, FakeStdout }
+import tasks
 import unix { FakeTerminal }
 import extra/tui
 
@@ -37,9 +39,10 @@ test "it says so if there's no terminal" {
   expect main() == 1 and Log.lines.any(line => line.contains("can't use the terminal"))
 }
 
+const end_of_frame = "\x1b[?2026l"
+
 // Returns each screen that the program painted, in order.
 fn painted_screens() -> List<Text> {
-  end_of_frame = "\x1b[?2026l"
   var pane = tui.Pane.new(80, 24, 0), screens = List<Text>()
   for output in Stdout.out.utf8_lossy().split_text(end_of_frame) {
     _ = pane.push("{output}{end_of_frame}")
@@ -91,4 +94,36 @@ test "the game goes on through a resize to nothing and back" {
   Stdin.after(1400ms, "q")
   expect main() == 0 and Log.lines.is_empty()
   expect painted_screens().any(screen => screen.contains("Miss. You measured at 0.00%."))
+}
+
+// A terminal that takes these times over its first frames, and then keeps up.
+type SlowTerminal { delays: List<Duration> }
+
+SlowTerminal is Stdout {
+  fn write(self, data: [u8]) { Stdout.write(data) }
+  fn flush(self) -> Stdout.flush { Stdout.flush() }
+
+  fn write_unbuffered(self, data: [u8], more_ms: Int) -> Stdout.write_unbuffered {
+    frames = Stdout.out.utf8_lossy().count(end_of_frame)
+    if @delays.get(frames) is some(delay) { _ = tasks.sleep(delay) }
+    Stdout.write_unbuffered(data, more_ms)
+  }
+}
+
+test "the wave waits for a terminal that has stalled, so m uses the odds that it stalled on" {
+  run_as_written()
+  sim.set_max_delay(0ms)  // A key that's waiting can be read at once, as on a real terminal.
+  Stdin.after(1s, " {".".repeat(100)} ")
+  Stdin.after(3s, "m")
+  Stdin.after(4500ms, "q")
+  Random.below.answer_next(9999)
+  with Stdout = SlowTerminal { delays: [0s, 0s, 0s, 3s] } { expect main() == 0 }
+
+  screens = painted_screens()
+  expect word_after(screens[3], "In the cup") == "12.39%"
+  expect word_after(screens[4], "You measured at") == "12.39%."
+
+  // Once the terminal has caught up, the rest of the wave rolls on into the cup.
+  expect word_after(screens[4], "In the cup") == "0.00%"
+  expect word_after(screens[5], "In the cup") == "1.20%"
 }
