@@ -5,6 +5,9 @@ import system { FakeEnv, FakeLog, FakeStdin, FakeStdout }
 import tasks
 import unix { FakeTerminal }
 import extra/tui
+import ./course
+import ./odds
+import ./play { Play }
 
 with Env = FakeEnv.new(),
   Log = FakeLog.new(),
@@ -126,4 +129,36 @@ test "the wave waits for a terminal that has stalled, so m uses the odds that it
   // Once the terminal has caught up, the rest of the wave rolls on into the cup.
   expect word_after(screens[4], "In the cup") == "0.00%"
   expect word_after(screens[5], "In the cup") == "1.20%"
+}
+
+type Millis = Int where 0 <= it <= 1500
+type Delays = List<Millis> where it.size <= 5
+
+test "at any terminal's pace, each moment is painted and m uses the last" (
+  delays: Delays,
+  wait: Millis,
+) {
+  run_as_written()
+  Terminal.rows = 6  // This keeps the frames cheap.
+  Stdin.after(1s, " {".".repeat(90)} ")
+  measured_at = 1100ms + Duration.from_ms(wait)
+  Stdin.after(measured_at, "m")
+  Stdin.after(measured_at + Duration.from_ms(delays.sum()) + 100ms, "q")
+  slow = SlowTerminal { delays: [0s] + delays.map(delay => Duration.from_ms(delay)) }
+  with Stdout = slow { expect main() == 0 }
+
+  screens = painted_screens()
+  answer = screens.find_where(screen => screen.contains("You measured at")) else panic("no answer")
+  expect answer >= 2
+
+  var model = Play.new(course.open_green), shown = ""
+  model.roll()
+  for _ in 0..90 { model.tick() }
+  for screen in screens[1..answer] {
+    shown = word_after(screen, "In the cup")
+    expect shown == odds.percent(model.chance())
+    model.tick()
+  }
+
+  expect word_after(screens[answer], "You measured at") == "{shown}."
 }
