@@ -44,6 +44,8 @@ Schrödinger's equation on a grid of 160 by 80 cells, as the top of src/wave.ste
 - The clock doesn't move a wave that's paused, on the tee or in the hole. A paused wave stays as it
   is until it's stepped, measured or given up, and only Space resumes it. Only `.` steps it, and a
   step or a tick is one moment of the solver.
+- The clock adds at most one moment for each event, and none while the view is told that the terminal
+  is still taking a frame. Telling it so is only tested.
 - Taking back a tick only puts the wave and the peak back by one moment, and never undoes a
   measurement. That the view does so just when a key comes before the tick is painted is only tested.
 
@@ -62,5 +64,7 @@ check or uses a looser limit, and tested that a leak just over the limit sets it
   wall, and there's no way around a barrier or a closed slit.
 - That each hole can be played in par on average, and shows the effect that it's there for.
 - The picture, whose pixels are compared with the wave and the green in windows of three sizes.
-- The meter's number and bar, the scorecard and the keys, including that the odds last painted are
-  the ones that decide. A terminal that lags may still be showing older ones.
+- The meter's number and bar, the scorecard and the keys.
+- That a slow or stalled terminal is sent every moment, and that the odds last sent are the ones
+  that decide. A terminal that lags may still be showing older ones, so on a slow link, pause before
+  you measure.

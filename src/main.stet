@@ -6,6 +6,7 @@ import io
 import screen_io { ScreenIo }
 import terminal
 import extra/term_ui as ui
+import ./painting { Painting, WatchedScreen }
 import ./view { App }
 
 // Mini golf in which the ball is a quantum wave.
@@ -18,10 +19,14 @@ const time_to_stop = 5s
 fn run_on_screen(edit app: App) -> ui.Ending {
   support = terminal.palette(:output)
   options = ui.Options { uses_mouse: false, palette: support }
-  (ending, received) = terminal.full_screen(time_to_stop, screen => with ScreenIo = screen.io() {
-    ui.run(edit app, options, (edit draft, edit provider) => with ui.View = edit provider {
-      view.show(edit draft, support)
-    })
+  (ending, received) = terminal.full_screen(time_to_stop, screen => {
+    with ScreenIo = screen.io(), Painting = painting.Progress {} {
+      with ScreenIo = WatchedScreen {} {
+        ui.run(edit app, options, (edit draft, edit provider) => with ui.View = edit provider {
+          view.show(edit draft, support, is_painting: Painting.is_under_way())
+        })
+      }
+    }
   })
 
   // If a signal stopped the program, it exits by that signal once main has returned.

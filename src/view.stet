@@ -35,8 +35,9 @@ type Sheet = help | scorecard
 pub fn App.new() -> App { App { game: Game.new() } }
 
 // This runs again after every key or timer, so change the state only inside a handler, such as
-// `if ui.is_pressed(…)` or `if ui.every(…)`.
-pub fn show(edit app: App, support: ColorSupport) {
+// `if ui.is_pressed(…)` or `if ui.every(…)`. `is_painting` says that the terminal is still taking
+// an earlier frame.
+pub fn show(edit app: App, support: ColorSupport, is_painting: Bool) {
   // Only the student measures or steps, and only a measurement draws a ticket.
   claim before Play.measure(_) {
     last ui.is_pressed(key, _, _) returned true and key == :char('m')
@@ -66,13 +67,16 @@ pub fn show(edit app: App, support: ColorSupport) {
     any ui.is_pressed(key, _, _) returned is_down { is_down and key == :char(' ') }
   }
 
+  // The clock adds at most one moment, and none while the terminal is behind.
+  claim Play.step called or Play.tick.calls.size <= (if is_painting { 0 } else { 1 })
+
   // The meter and the picture are given the hole as this event has left it.
   claim every picture.draw(_, drawn, _) returned _ { identical(drawn, app.game.play) }
   claim every meter.show(chance, peak) returned _ {
     chance == app.game.play.chance() and peak == app.game.play.peak
   }
 
-  keep_time(edit app)
+  keep_time(edit app, is_painting)
   handle_play_keys(edit app.game.play)
   handle_course_keys(edit app)
 
@@ -86,14 +90,19 @@ pub fn show(edit app: App, support: ColorSupport) {
   show_sheet(edit app)
 }
 
-// If a tick and a key fall due together, term_ui delivers the tick first and paints only after
-// both. The key would then measure at odds that were never on the screen, so that tick is undone.
-fn keep_time(edit app: App) {
+// term_ui can deliver a tick that it won't paint before the next key, which would then measure at
+// odds that were never on the screen. That happens in two ways:
+// - Its timers wait only 500 ms for a terminal that's taking a frame. Later ticks are skipped.
+// - If a tick and a key fall due together, it paints only after both. That tick is undone.
+fn keep_time(edit app: App, is_painting: Bool) {
   claim every hole in 0..course.holes.size { app.game.score(hole) == (old app.game).score(hole) }
   claim app.game.index == old app.game.index
   claim if old app.game.play.phase is not :rolling { identical(app.game.play, old app.game.play) }
 
-  if app.game.play.phase is :rolling and app.sheet is none and ui.every("tick", tick) {
+  if app.game.play.phase is :rolling
+      and app.sheet is none
+      and ui.every("tick", tick)
+      and not is_painting {
     app.ticked_at = ui.elapsed()
     app.game.play.tick()
   }

@@ -13,7 +13,9 @@ fn Student.new() -> Student {
 
 fn Student.look(edit self, support: ColorSupport = :true_color) -> Text {
   @session
-    .render((edit provider) => with ui.View = edit provider { show(edit @app, support) })
+    .render((edit provider) => with ui.View = edit provider {
+      show(edit @app, support, is_painting: false)
+    })
     .text()
 }
 
