@@ -246,6 +246,15 @@ test "the odds stay readable in a narrow window" {
   expect meter_text(student.look()) == "0.00%"
 }
 
+test "a narrow window doesn't cut a peak of 36.95% down to 3" {
+  var student = Student.new()
+  student.app.game.play.roll()
+  for _ in 0..120 { student.app.game.play.step() }
+  student.session.resize((27, 10))
+  row = student.look().lines().first_where(line => line.contains("In the cup")) else panic("none")
+  expect row.trim() == "In the cup  36.95%"
+}
+
 type Keys = List<u8> where it.size <= 30
 
 test "any keys in any window keep the wave whole" (keys: Keys, columns: u8, rows: u8) {
