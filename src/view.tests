@@ -255,6 +255,19 @@ test "a narrow window doesn't cut a peak of 36.95% down to 3" {
   expect row.trim() == "In the cup  36.95%"
 }
 
+test "at any width, each number on the meter is whole, and is there if there's room" {
+  (chance, peak) = each((0, 0), (512, 3695), (10_000, 9999))
+  for columns in 1..=100 {
+    var session = ui.Session.new((columns, 1))
+    frame =
+      session.render((edit provider) => with ui.View = edit provider { meter.show(chance, peak) })
+
+    numbers = frame.text().words().filter(word => word.bytes.any(byte => byte.is_digit()))
+    room = if columns >= 32 { 2 } else if columns >= 7 { 1 } else { 0 }
+    expect numbers.join(" ") == [chance, peak][..room].map(it => odds.percent(it)).join(" ")
+  }
+}
+
 type Keys = List<u8> where it.size <= 30
 
 test "any keys in any window keep the wave whole" (keys: Keys, columns: u8, rows: u8) {
