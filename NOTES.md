@@ -28,4 +28,6 @@
 - Nothing is saved when the program ends.
 - Time stands still behind the help and the scorecard.
 - The window's size changes only the picture. A slow terminal slows the wave, and skips no moments.
+- A narrow window leaves out the meter's bar, then its peak and then its words, and never shows part
+  of a number.
 - Brightness is relative to the wave as it is now, so colors from two moments can't be compared.

@@ -5,13 +5,18 @@ import ./odds { Odds }
 
 const eighths = ["", "▏", "▎", "▍", "▌", "▋", "▊", "▉"]
 
-// In a narrow window the bar gives way first, and then the peak.
+// In a narrow window the bar gives way first, then the peak and then the words. A number is never
+// cut short, since what's left would read as another number.
 pub fn show(chance: Odds, peak: Odds) {
-  reading = "In the cup {odds.percent(chance).pad_start(7)} "
+  number = odds.percent(chance).pad_start(7)
+  reading = "In the cup {number} "
   record = " peak {odds.percent(peak).pad_start(7)}"
   ui.canvas(height: :fixed(1), (edit frame) => {
-    columns = max(frame.columns - reading.size - record.size, 0)
-    frame.put(0, 0, reading, Style { bold: true })
+    if frame.columns < number.size { return }
+    has_words = frame.columns >= reading.trim_end().size
+    frame.put(0, 0, if has_words { reading } else { number }, Style { bold: true })
+
+    columns = Size.of(frame.columns - reading.size - record.size) else return
     frame.put(reading.size, 0, "·".repeat(columns), Style { dim: true })
     frame.put(reading.size, 0, bar(chance, columns), Style { color: :yellow })
     frame.put(reading.size + columns, 0, record, Style {})
