@@ -3,6 +3,14 @@
 ## Open questions
 - Does a putt cost a stroke? SPEC.md only says that a measurement does, so putts are free, and a
   student can try a setting or close a slit without spoiling the score. The pars assume this.
+- Should `m` wait for the screen to catch up? It uses the odds last sent to the terminal, and a slow
+  link can hold seconds of frames that the student hasn't seen. A `.` typed just before it counts
+  too, painted or not. Having the terminal confirm each frame would close both gaps, but would slow
+  the wave to one moment for each round trip, and would drop an `m` that came too early.
+- Should a small window trade detail for a truer picture? A pixel is two cells wide at 80 columns,
+  so the stripes where a hard putt meets a wall head-on look wider than they are. Hole 6's two
+  barriers touch at some widths up to 102, and without color, hole 4's open slits can look shut in
+  18 rows or fewer. The odds aren't affected.
 
 ## Rules that must always hold
 1. A measurement succeeds at exactly the odds on the meter.

@@ -8,7 +8,7 @@ measurement costs a stroke. A hit finishes the hole, and after a miss the rest o
     tmp/quantum-golf
 
 It looks best at 80 by 24 or larger, with 256 colors or more. With fewer, or with `NO_COLOR` set,
-the wave is shaded with characters.
+the wave is shaded with characters. The finest ripples need 160 by 45 to be drawn at their true size.
 
 | Key | What it does |
 |-|-|
@@ -49,8 +49,8 @@ Schrödinger's equation on a grid of 160 by 80 cells, as the top of src/wave.ste
 - Taking back a tick only puts the wave and the peak back by one moment, and never undoes a
   measurement. That the view does so just when a key comes before the tick is painted is only tested.
 
-The proofs are about calls that return. Those about keys trust term_ui to say which was pressed, and
-only say what a key can't do. That each key does its job is tested.
+The proofs are about calls that return. They trust term_ui to report each key and tick once, and only
+say what a key can't do. That each key does its job is tested.
 
 ## What's checked as it runs
 Every moment, the total probability must still be within 1e-10 of 1, or the moment panics. What
@@ -66,5 +66,5 @@ check or uses a looser limit, and tested that a leak just over the limit sets it
 - The picture, whose pixels are compared with the wave and the green in windows of three sizes.
 - The meter's number and bar, the scorecard and the keys.
 - That a slow or stalled terminal is sent every moment, and that the odds last sent are the ones
-  that decide. A terminal that lags may still be showing older ones, so on a slow link, pause before
-  you measure.
+  that decide. A terminal that lags may still be showing older ones, so on a slow link, pause and let
+  the picture stop before you measure.
