@@ -1,0 +1,141 @@
+// These check that windows of every size and color show the hole that's being played. They only
+// press keys and read the screen.
+import colors { ColorSupport }
+import extra/term_ui as ui
+import extra/tui { Frame, Run }
+import ./palette { Pixel }
+import ./view { App }
+
+type Window { session: ui.Session, app: App, support: ColorSupport }
+
+fn Window.new(size: (Int, Int), support: ColorSupport) -> Window {
+  Window { session: ui.Session.new(size), app: App.new(), support }
+}
+
+fn Window.look(edit self) -> Frame {
+  @session.render((edit provider) => with ui.View = edit provider {
+    view.show(edit @app, @support, is_painting: false)
+  })
+}
+
+fn Window.press(edit self, keys: Str) {
+  @session.advance(1ms)
+  @session.send_keys(keys)
+  _ = @look()
+}
+
+// Putts at an aim of 0° and a spread of 8, and pauses so many moments later.
+fn Window.putt(edit self, strength: Int, moments: Int) {
+  @press("{"\x1b[A".repeat(strength - 5)}++  {".".repeat(moments)}")
+}
+
+fn Window.odds(edit self) -> Text {
+  screen = @look().text()
+  (_, some(rest)) = screen.cut_text("In the cup") else panic("there's no meter")
+  rest.words().first() else panic("the meter is blank")
+}
+
+// What stands at one place on the green. The cup, the slopes and the aiming dots count as open.
+type Seen = open | barrier | wall
+
+// A list of rows.
+type Plan = List<List<Seen>>
+
+fn color_of(pixel: Pixel) -> tui.Color { palette.stacked(pixel, pixel, :true_color).style.color }
+
+const wall_color = color_of(Pixel { surface: :wall, glow: 0 })
+
+const barrier_colors =
+  List.filled_by(palette.brightest + 1, glow => color_of(Pixel { surface: :barrier, glow }))
+
+fn seen_in(color: tui.Color) -> Seen {
+  if color == wall_color { :wall } else if barrier_colors.has(color) { :barrier } else { :open }
+}
+
+// Returns what's in the upper and the lower half of one of a run's characters.
+fn halves(character: Char, run: Run) -> (Seen, Seen) {
+  match character {
+    '▀' => (seen_in(run.style.color), seen_in(run.style.background))
+    '█' => (:wall, :wall)
+    '▒' => (:barrier, :barrier)
+    else => (:open, :open)
+  }
+}
+
+// Reads the picture from rail to rail, as two rows for each row of characters.
+fn Window.plan(edit self) -> Plan {
+  frame = @look()
+  var plan = Plan()
+  for runs in frame.runs()[1..frame.rows - 4] {
+    var upper = List<Seen>(), lower = List<Seen>()
+    for run in runs {
+      for character in run.text.chars {
+        (above, below) = halves(character, run)
+        upper.push(above)
+        lower.push(below)
+      }
+    }
+
+    left = upper.find(:wall) else continue
+    right = upper.find_last_where(seen => seen is :wall) else panic("it has a wall")
+    plan.append([copy upper[left..=right], copy lower[left..=right]])
+  }
+
+  plan
+}
+
+data Stretch { start: Int, end: Int }
+
+// Returns each unbroken stretch of one thing along a line.
+fn stretches(line: [Seen], wanted: Seen) -> List<Stretch> {
+  var found = List<Stretch>()
+  for at, seen in line {
+    if seen != wanted { continue }
+    if at > 0 and line[at - 1] == wanted {
+      found[found.size - 1].end += 1
+    } else {
+      found.push(Stretch { start: at, end: at + 1 })
+    }
+  }
+
+  found
+}
+
+// Returns the rows of each opening in the wall that stands across hole 3 or 4.
+fn Window.openings(edit self) -> List<Stretch> {
+  plan = @plan()
+  by_the_rail = plan.first_where(row => row.has(:open)) else panic("it's all wall")
+  [_, wall, _] = stretches(by_the_rail, :wall) else panic("there's one wall between the rails")
+  stretches(plan.map(row => row[wall.start]), :open)
+}
+
+test "without color at 80 by 18, hole 4 has two openings, and s closes each in turn" {
+  var window = Window.new((80, 18), :no_color)
+  window.press("4")
+  both = window.openings()
+  expect both.size == 2 and both[0].end < both[1].start
+  for open in [both[1..], both[..1], both[..]] {
+    window.press("s")
+    expect window.openings() == open
+  }
+}
+
+test "without color at 80 by 17, hole 3 has one opening, level with the cup" {
+  var window = Window.new((80, 17), :no_color)
+  window.press("3")
+  openings = window.openings()
+  expect openings.size == 1
+
+  rows = window.look().text().lines()[1..13].map(line => line.contains("O"))
+  top = rows.find(true) else panic("there's no cup")
+  bottom = rows.find_last_where(has_rim => has_rim) else panic("there's no cup")
+  expect openings[0].start + openings[0].end == 2 * (top + bottom + 1)
+}
+
+test "without color at 80 by 18, both slits still show as the wave goes through them" {
+  var window = Window.new((80, 18), :no_color)
+  window.press("4")
+  window.putt(strength: 9, moments: 88)
+  expect window.odds() == "21.08%"
+  expect window.openings().size == 2
+}
