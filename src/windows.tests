@@ -3,6 +3,8 @@
 import colors { ColorSupport }
 import extra/term_ui as ui
 import extra/tui { Frame, Run }
+import ./course
+import ./green
 import ./palette { Pixel }
 import ./view { App }
 
@@ -138,4 +140,78 @@ test "without color at 80 by 18, both slits still show as the wave goes through 
   window.putt(strength: 9, moments: 88)
   expect window.odds() == "21.08%"
   expect window.openings().size == 2
+}
+
+// Each green that can be played, as a hole's index and the slit that's closed.
+const greens: List<(Int, Int?)> =
+  List.filled_by(course.holes.size, index => (index, none)) + [(3, 0), (3, 1)]
+
+// Goes to a green, and pauses just after the putt, so that no aiming dots cover it. Returns the
+// cells that the wave rolls on.
+fn Window.go_to(edit self, index: Int, closed_slit: Int?) -> Plan {
+  @press("{index + 1}{"s".repeat((closed_slit else -1) + 1)}  ")
+  terrain = course.holes[index].green(closed_slit).terrain
+  List.filled_by(green.depth, row => List.filled_by(green.width, column => {
+    match terrain[green.cell_at(column, row)] {
+      :wall => Seen.wall
+      :barrier(_) => Seen.barrier
+      :grass(_) => Seen.open
+    }
+  }))
+}
+
+fn transposed(plan: Plan) -> Plan { List.filled_by(plan[0].size, x => plan.map(row => row[x])) }
+
+fn without_repeats<T: Equal>(take items: List<T>) -> List<T> {
+  items.dedup()
+  items
+}
+
+// What you'd meet on each different way from the top rail to the bottom one.
+fn ways_down(plan: Plan) -> Set<List<Seen>> {
+  Set.of(transposed(plan).map(column => without_repeats(column)))
+}
+
+// Returns the rows that differ from the one above.
+fn edges(plan: Plan) -> List<Int> {
+  List.filled_by(plan.size - 1, row => row + 1).filter(row => plan[row] != plan[row - 1])
+}
+
+// Whether it has the same edges between its rows, each within `leeway` rows of its true place.
+fn has_edges_of(shown: Plan, truth: Plan, leeway: Int) -> Bool {
+  (drawn, real) = (edges(shown), edges(truth))
+  drawn.size == real.size and List.filled_by(real.size, at => at).all(at => {
+    (drawn[at] * truth.size - real[at] * shown.size).abs() <= leeway * truth.size
+  })
+}
+
+fn Window.expect_to_show(edit self, truth: Plan, size: (Int, Int)) {
+  @session.resize(size)
+  shown = @plan()
+  expect ways_down(shown) == ways_down(truth)
+  expect has_edges_of(shown, truth, leeway: 2)
+
+  // Equal slits are drawn equal, and a gap that's level with the cup is drawn so.
+  if truth == truth.reversed() { expect shown == shown.reversed() }
+}
+
+test "at every height from 16 rows, it shows the openings that the hole has and no others" {
+  (index, closed_slit) = greens[each(0..greens.size)]
+  var window = Window.new((80, 24), each(ColorSupport.true_color, :no_color))
+  truth = window.go_to(index, closed_slit)
+  for rows in 16..=50 { window.expect_to_show(truth, (max(80, 3 * rows), rows)) }
+}
+
+type Columns = Int where 80 <= it <= 500
+type Rows = Int where 16 <= it <= 140
+
+test "any window of 80 by 16 or larger, with any colors, shows the hole as it is" (
+  columns: Columns,
+  rows: Rows,
+  support: ColorSupport,
+  choice: u8,
+) {
+  (index, closed_slit) = greens[choice % greens.size]
+  var window = Window.new((80, 24), support)
+  window.expect_to_show(window.go_to(index, closed_slit), (columns, rows))
 }
