@@ -87,18 +87,20 @@ fn Pixel.character(self) -> Run {
   Run { text, style: Style { color } }
 }
 
+// Whether a character's two pixels can be told apart.
+pub table splits_characters(support: ColorSupport) -> Bool {
+  :true_color or :ansi256        => true
+  :ansi16 or :no_color or :plain => false
+}
+
 // Returns the character that shows two pixels, one above the other.
 pub fn stacked(upper: Pixel, lower: Pixel, support: ColorSupport) -> Run {
-  match support {
-    :true_color | :ansi256 => Run {
-      text: "▀",
-      style: Style { color: upper.color(), background: lower.color() },
-    }
-    :ansi16 | :no_color | :plain => {
-      surface = more_prominent(upper.surface, lower.surface)
-      Pixel { surface, glow: (upper.glow + lower.glow) / 2 }.character()
-    }
+  if splits_characters(support) {
+    return Run { text: "▀", style: Style { color: upper.color(), background: lower.color() } }
   }
+
+  surface = more_prominent(upper.surface, lower.surface)
+  Pixel { surface, glow: (upper.glow + lower.glow) / 2 }.character()
 }
 
 test "more probability always looks brighter" {

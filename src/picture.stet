@@ -3,6 +3,7 @@
 import colors { ColorSupport }
 import math
 import extra/tui { Frame }
+import ./bands { Band }
 import ./green { Green, Point, cell_at }
 import ./palette { Glow, Pixel, Surface }
 import ./play { Play }
@@ -37,6 +38,17 @@ fn cells_under(pixel: Int, pixels: Int, cells: Int) -> (Int, Int) {
   (nearest, nearest + 1)
 }
 
+// Returns the cells whose walls and barriers each pixel shows along one axis. If there isn't room
+// for every band, those are just the cells under it.
+fn cells_shown(all: [Band], pixels: Int, cells: Int) -> List<(Int, Int)> {
+  starts = bands.place(all, pixels, cells)
+    else return List.filled_by(pixels, pixel => cells_under(pixel, pixels, cells))
+
+  var shown = List<(Int, Int)>()
+  for at, band in all { shown.grow_to(starts[at + 1], (band.first, band.first + 1)) }
+  shown
+}
+
 fn surface_of(lawn: Green, cell: Int) -> Surface {
   match lawn.terrain[cell] {
     :wall => :wall
@@ -51,17 +63,34 @@ fn surface_of(lawn: Green, cell: Int) -> Surface {
   }
 }
 
-fn surface_under(lawn: Green, viewport: Viewport, x: Int, y: Int) -> Surface {
-  (left, right) = cells_under(x, viewport.columns, green.width)
-  (top, bottom) = cells_under(y, viewport.rows, green.depth)
+// Returns the most prominent of the walls and barriers in some cells, or else of the rest.
+fn most_prominent(lawn: Green, columns: (Int, Int), rows: (Int, Int), is_solid: Bool) -> Surface {
   var shown = Surface.grass
-  for row in top..bottom {
-    for column in left..right {
-      shown = palette.more_prominent(shown, surface_of(lawn, cell_at(column, row)))
+  for row in rows.0..rows.1 {
+    for column in columns.0..columns.1 {
+      cell = cell_at(column, row)
+      if (lawn.terrain[cell] is :wall | :barrier(_)) == is_solid {
+        shown = palette.more_prominent(shown, surface_of(lawn, cell))
+      }
     }
   }
 
   shown
+}
+
+// Returns what each pixel shows besides the wave, as a list of rows. Walls and barriers are drawn
+// by their bands, over ground that stays in its true place.
+fn surfaces_of(lawn: Green, viewport: Viewport, support: ColorSupport) -> List<List<Surface>> {
+  tall = if palette.splits_characters(support) { 1 } else { 2 }
+  rows = cells_shown(bands.down(lawn), viewport.rows / tall, green.depth)
+  List.filled_by(viewport.rows, y => List.filled_by(viewport.columns, x => {
+    columns_under = cells_under(x, viewport.columns, green.width)
+    rows_under = cells_under(y, viewport.rows, green.depth)
+    palette.more_prominent(
+      most_prominent(lawn, columns_under, rows[y / tall], is_solid: true),
+      most_prominent(lawn, columns_under, rows_under, is_solid: false),
+    )
+  }))
 }
 
 // Blends the four cells around a point, so the wave is smooth in a large window.
@@ -98,16 +127,14 @@ fn glow(density: F64, typical: F64) -> Glow {
 }
 
 // Returns the picture's pixels, as a list of rows.
-fn pixels_of(play: Play, viewport: Viewport) -> List<List<Pixel>> {
+fn pixels_of(play: Play, viewport: Viewport, support: ColorSupport) -> List<List<Pixel>> {
   x_scale = F64(viewport.columns) / F64(green.width)
   y_scale = F64(viewport.rows) / F64(green.depth)
   typical = typical_density(play.ball)
+  surfaces = surfaces_of(play.lawn.value, viewport, support)
   var pixels = List.filled_by(viewport.rows, y => List.filled_by(viewport.columns, x => {
     center = Point { x: (F64(x) + 0.5) / x_scale, y: (F64(y) + 0.5) / y_scale }
-    Pixel {
-      surface: surface_under(play.lawn.value, viewport, x, y),
-      glow: glow(density_at(play.ball, center), typical),
-    }
+    Pixel { surface: surfaces[y][x], glow: glow(density_at(play.ball, center), typical) }
   }))
 
   if play.phase is :aiming {
@@ -123,7 +150,7 @@ fn pixels_of(play: Play, viewport: Viewport) -> List<List<Pixel>> {
 
 pub fn draw(edit frame: Frame, play: Play, support: ColorSupport) {
   viewport = Viewport.fitting(frame)
-  pixels = pixels_of(play, viewport)
+  pixels = pixels_of(play, viewport, support)
   left = (frame.columns - viewport.columns) / 2
   top = (frame.rows - viewport.rows / 2) / 2
   for row in 0..viewport.rows / 2 {

@@ -22,7 +22,7 @@ test "every cell is under some pixel, and no pixel is off the green" (pixels: Pi
 test "a thin barrier and the cup's rim show at any width" {
   viewport = Viewport { columns: each(20, 33, 80, 211), rows: 20 }
   lawn = fenced_green()
-  middle_row = List.filled_by(viewport.columns, x => surface_under(lawn, viewport, x, 10))
+  middle_row = surfaces_of(lawn, viewport, :true_color)[10]
   expect middle_row.has(:barrier) and middle_row.has(:rim)
 }
 
@@ -35,7 +35,8 @@ test "the green fills an ordinary window, and isn't stretched far in an odd one"
 
 test "the wave is brightest at the tee, and dark far from it" {
   play = Play.new(course.open_green)
-  glows = pixels_of(play, Viewport { columns: 80, rows: 40 })[20].map(pixel => pixel.glow)
+  glows =
+    pixels_of(play, Viewport { columns: 80, rows: 40 }, :true_color)[20].map(pixel => pixel.glow)
   expect glows.max() == glows[16] and glows[16] > 36
   expect glows[16] > glows[20] > glows[24] > glows[30] == 0
 }
@@ -43,12 +44,13 @@ test "the wave is brightest at the tee, and dark far from it" {
 test "the aim line shows the direction, until the putt" {
   viewport = Viewport { columns: 80, rows: 40 }
   var play = Play.new(course.open_green)
-  expect pixels_of(play, viewport)[20][17..].count(pixel => pixel.surface is :aim) == 8
+  expect pixels_of(play, viewport, :true_color)[20][17..].count(pixel => pixel.surface is :aim) == 8
   for _ in 0..45 { play.adjust(:turn_left) }
-  expect pixels_of(play, viewport)[..20].count(row => row[16].surface is :aim) == 8
+  expect pixels_of(play, viewport, :true_color)[..20].count(row => row[16].surface is :aim) == 8
 
   play.roll()
-  expect pixels_of(play, viewport).all(row => row.all(pixel => pixel.surface is not :aim))
+  expect pixels_of(play, viewport, :true_color)
+    .all(row => row.all(pixel => pixel.surface is not :aim))
 }
 
 test "the aim line ends where the middle of the wave goes" {
@@ -200,7 +202,7 @@ test "Bank Shot in characters: the wave meets the top rail, clear of the wall" {
     █                     ...:--=======--:...                      █
     █                       ...::-----:::..                        █
     █                         ...........       OOOOO              █
-    █                           ███           OO    OOO            █
+    █                                         OO    OOO            █
     █                           ███          O        OO           █
     █                           ███          O        OO           █
     █                           ███           OO    OOO            █

@@ -1,0 +1,58 @@
+// Fits a green's walls and barriers to the screen, one axis at a time.
+//
+// Along an axis, the green is cut into bands wherever a wall or a barrier begins or ends. Each band
+// gets a pixel or more to itself, so however thin it is, it can't vanish or merge with the next.
+import ./green { Green, cell_at }
+
+// The cells from `first` up to `end`, along one axis.
+pub data Band { first: Int, end: Int }
+
+pub fn down(lawn: Green) -> List<Band> {
+  cut(green.depth, green.width, (row, column) => lawn.terrain[cell_at(column, row)])
+}
+
+// Groups an axis's lines of cells, each `length` long, into bands of lines that are alike.
+fn cut(lines: Int, length: Int, terrain_at: fn(Int, Int) -> green.Terrain) -> List<Band> {
+  var found = List<Band>()
+  for line in 0..lines {
+    var is_new = line == 0
+    for at in 0..length {
+      is_new = is_new or not are_alike(terrain_at(line - 1, at), terrain_at(line, at))
+    }
+
+    if is_new { found.push(Band { first: line, end: line }) }
+    found[found.size - 1].end += 1
+  }
+
+  found
+}
+
+fn are_alike(a: green.Terrain, b: green.Terrain) -> Bool {
+  (a is :wall) == (b is :wall) and (a is :barrier(_)) == (b is :barrier(_))
+}
+
+// Returns the pixel at which each band starts, and then `pixels`, or none if they can't all fit.
+pub fn place(bands: [Band], pixels: Int, cells: Int) -> List<Int>? {
+  spare = pixels - bands.size
+  if spare < 0 { return none }
+
+  // A start is measured by how many of the spare pixels come before it, so the bands are all there
+  // as long as that never goes down. These are in fractions of a pixel, to keep them exact.
+  pixel = 2 * cells
+  wanted = List.filled_by(bands.size, at => bands[at].best_start(pixels, cells) - at * pixel)
+  var starts: List<Int> = [0]
+  for at in 1..bands.size {
+    // Where bands crowd each other, they give way equally to both sides.
+    pushed_on = wanted[1..=at].max() else panic("it has this band")
+    pushed_back = wanted[at..].min() else panic("it has this band")
+    starts.push(at + (pushed_on + pushed_back + pixel).floor_div(2 * pixel).clamp(0, spare))
+  }
+
+  starts + [pixels]
+}
+
+// Where the band would start if it had room. A pixel is `2 * cells` of these units.
+fn Band.best_start(self, pixels: Int, cells: Int) -> Int {
+  // A tie goes away from the middle, so that a symmetric green is drawn symmetric.
+  2 * @first * pixels + (2 * @first - cells).sign()
+}
