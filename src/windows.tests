@@ -142,6 +142,41 @@ test "without color at 80 by 18, both slits still show as the wave goes through 
   expect window.openings().size == 2
 }
 
+// Returns the columns of each barrier, which have to be the same from rail to rail.
+fn Window.barriers(edit self) -> List<Stretch> {
+  rows = @plan().filter(row => row.has(:open))
+  expect rows.all(row => row == rows[0])
+  stretches(rows[0], :barrier)
+}
+
+fn Stretch.size(self) -> Int { @end - @start }
+
+test "hole 6 has two equal barriers, with green between them" {
+  size = each((95, 30), (102, 30), (120, 22), (80, 17))
+  var window = Window.new(size, each(ColorSupport.true_color, :no_color))
+  window.press("6  ")
+  barriers = window.barriers()
+  expect barriers.size == 2 and barriers[0].size() == barriers[1].size()
+}
+
+test "hole 6 has the same odds in two windows, and after one shrinks and is restored" {
+  size = each((95, 30), (80, 24))
+  var window = Window.new(size, each(ColorSupport.true_color, :no_color))
+  window.press("6")
+  window.putt(strength: 7, moments: 98)
+  expect window.odds() == "44.20%"
+
+  for next_size in [(40, 10), size] {
+    window.session.resize(next_size)
+    window.session.advance(1s)
+    expect window.odds() == "44.20%"
+  }
+
+  screen = window.look().text()
+  expect screen.contains("Paused") and screen.contains("Strokes 0")
+  expect window.barriers().size == 2
+}
+
 // Each green that can be played, as a hole's index and the slit that's closed.
 const greens: List<(Int, Int?)> =
   List.filled_by(course.holes.size, index => (index, none)) + [(3, 0), (3, 1)]
