@@ -202,10 +202,8 @@ fn without_repeats<T: Equal>(take items: List<T>) -> List<T> {
   items
 }
 
-// What you'd meet on each different way from the top rail to the bottom one.
-fn ways_down(plan: Plan) -> Set<List<Seen>> {
-  Set.of(transposed(plan).map(column => without_repeats(column)))
-}
+// What's left when every stretch of wall, barrier or green is one cell wide and one cell tall.
+fn outline(plan: Plan) -> Plan { without_repeats(transposed(without_repeats(plan))) }
 
 // Returns the rows that differ from the one above.
 fn edges(plan: Plan) -> List<Int> {
@@ -223,18 +221,30 @@ fn has_edges_of(shown: Plan, truth: Plan, leeway: Int) -> Bool {
 fn Window.expect_to_show(edit self, truth: Plan, size: (Int, Int)) {
   @session.resize(size)
   shown = @plan()
-  expect ways_down(shown) == ways_down(truth)
+  expect outline(shown) == outline(truth)
   expect has_edges_of(shown, truth, leeway: 2)
+  expect has_edges_of(transposed(shown), transposed(truth), leeway: 1)
 
   // Equal slits are drawn equal, and a gap that's level with the cup is drawn so.
   if truth == truth.reversed() { expect shown == shown.reversed() }
 }
 
-test "at every height from 16 rows, it shows the openings that the hole has and no others" {
+test "at every height from 16 rows, it shows the hole's openings and barriers, and no others" {
   (index, closed_slit) = greens[each(0..greens.size)]
   var window = Window.new((80, 24), each(ColorSupport.true_color, :no_color))
   truth = window.go_to(index, closed_slit)
   for rows in 16..=50 { window.expect_to_show(truth, (max(80, 3 * rows), rows)) }
+}
+
+test "at every width from 80 columns, it shows the hole's openings and barriers, and no others" {
+  (index, closed_slit) = greens[each(0..greens.size)]
+  var window = Window.new((80, 24), each(ColorSupport.true_color, :no_color))
+  truth = window.go_to(index, closed_slit)
+
+  // Each window is just tall enough for the picture to fill its width.
+  for columns in 80..=180 {
+    window.expect_to_show(truth, (columns, columns.ceil_div(6) + 5))
+  }
 }
 
 type Columns = Int where 80 <= it <= 500
