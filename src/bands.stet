@@ -7,6 +7,10 @@ import ./green { Green, cell_at }
 // The cells from `first` up to `end`, along one axis.
 pub data Band { first: Int, end: Int }
 
+pub fn across(lawn: Green) -> List<Band> {
+  cut(green.width, green.depth, (column, row) => lawn.terrain[cell_at(column, row)])
+}
+
 pub fn down(lawn: Green) -> List<Band> {
   cut(green.depth, green.width, (row, column) => lawn.terrain[cell_at(column, row)])
 }
@@ -49,6 +53,16 @@ pub fn place(bands: [Band], pixels: Int, cells: Int) -> List<Int>? {
   }
 
   starts + [pixels]
+}
+
+// Whether they can be placed with every edge within one pixel of its true place.
+pub fn fit_closely(bands: [Band], pixels: Int, cells: Int) -> Bool {
+  starts = place(bands, pixels, cells) else return false
+  for at, band in bands {
+    if (starts[at] * cells - band.first * pixels).abs() > cells { return false }
+  }
+
+  true
 }
 
 // Where the band would start if it had room. A pixel is `2 * cells` of these units.

@@ -28,6 +28,15 @@ fn Viewport.fitting(frame: Frame) -> Viewport {
   }
 }
 
+// Gives up a column if that's what it takes to keep every edge within one of its true place. Echo
+// Chamber's barriers need that at 72 columns, which is the width in a window of 17 rows.
+fn Viewport.trimmed_for(self, lawn: Green) -> Viewport {
+  across = bands.across(lawn)
+  widths = [@columns, @columns - 1]
+  columns = widths.first_where(width => bands.fit_closely(across, width, green.width)) else @columns
+  Viewport { columns, rows: @rows }
+}
+
 // Returns the first cell and the end of the cells that a pixel covers along one axis. That's at
 // least one cell, and every cell belongs to some pixel.
 fn cells_under(pixel: Int, pixels: Int, cells: Int) -> (Int, Int) {
@@ -82,12 +91,13 @@ fn most_prominent(lawn: Green, columns: (Int, Int), rows: (Int, Int), is_solid: 
 // by their bands, over ground that stays in its true place.
 fn surfaces_of(lawn: Green, viewport: Viewport, support: ColorSupport) -> List<List<Surface>> {
   tall = if palette.splits_characters(support) { 1 } else { 2 }
+  columns = cells_shown(bands.across(lawn), viewport.columns, green.width)
   rows = cells_shown(bands.down(lawn), viewport.rows / tall, green.depth)
   List.filled_by(viewport.rows, y => List.filled_by(viewport.columns, x => {
     columns_under = cells_under(x, viewport.columns, green.width)
     rows_under = cells_under(y, viewport.rows, green.depth)
     palette.more_prominent(
-      most_prominent(lawn, columns_under, rows[y / tall], is_solid: true),
+      most_prominent(lawn, columns[x], rows[y / tall], is_solid: true),
       most_prominent(lawn, columns_under, rows_under, is_solid: false),
     )
   }))
@@ -149,7 +159,7 @@ fn pixels_of(play: Play, viewport: Viewport, support: ColorSupport) -> List<List
 }
 
 pub fn draw(edit frame: Frame, play: Play, support: ColorSupport) {
-  viewport = Viewport.fitting(frame)
+  viewport = Viewport.fitting(frame).trimmed_for(play.lawn.value)
   pixels = pixels_of(play, viewport, support)
   left = (frame.columns - viewport.columns) / 2
   top = (frame.rows - viewport.rows / 2) / 2

@@ -33,6 +33,15 @@ test "the green fills an ordinary window, and isn't stretched far in an odd one"
   expect Viewport.fitting(Frame.new((40, 100))) == Viewport { columns: 40, rows: 30 }
 }
 
+test "from 80 by 16 up, only Echo Chamber gives up a column, and only at one width" {
+  hole = course.holes[each(0..course.holes.size)]
+  lawn = hole.green()
+  for columns in [66, 72, 78] + List.filled_by(120, more => 80 + more) {
+    expected = if hole.name == "Echo Chamber" and columns == 72 { 71 } else { columns }
+    expect Viewport { columns, rows: 24 }.trimmed_for(lawn).columns == expected
+  }
+}
+
 test "the wave is brightest at the tee, and dark far from it" {
   play = Play.new(course.open_green)
   glows =
@@ -203,13 +212,13 @@ test "Bank Shot in characters: the wave meets the top rail, clear of the wall" {
     █                       ...::-----:::..                        █
     █                         ...........       OOOOO              █
     █                                         OO    OOO            █
-    █                           ███          O        OO           █
-    █                           ███          O        OO           █
-    █                           ███           OO    OOO            █
-    █                           ███             OOOOO              █
-    █                           ███                                █
-    █                           ███                                █
-    █                           ███                                █
+    █                            ██          O        OO           █
+    █                            ██          O        OO           █
+    █                            ██           OO    OOO            █
+    █                            ██             OOOOO              █
+    █                            ██                                █
+    █                            ██                                █
+    █                            ██                                █
     ████████████████████████████████████████████████████████████████
     """
 }
