@@ -177,6 +177,19 @@ test "hole 6 has the same odds in two windows, and after one shrinks and is rest
   expect window.barriers().size == 2
 }
 
+fn spaces_between(barriers: [Stretch]) -> List<Int> {
+  List.filled_by(max(barriers.size - 1, 0), at => barriers[at + 1].start - barriers[at].end)
+}
+
+test "hole 7 has six equal ridges, evenly spaced" {
+  var window = Window.new((each(90, 100, 110), 35), each(ColorSupport.true_color, :no_color))
+  window.press("7  ")
+  ridges = window.barriers()
+  expect ridges.map(ridge => ridge.size()) == List.filled(6, ridges[0].size())
+  spaces = spaces_between(ridges).sorted()
+  expect spaces[4] - spaces[0] <= 1
+}
+
 // Each green that can be played, as a hole's index and the slit that's closed.
 const greens: List<(Int, Int?)> =
   List.filled_by(course.holes.size, index => (index, none)) + [(3, 0), (3, 1)]
