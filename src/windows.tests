@@ -231,12 +231,26 @@ fn has_edges_of(shown: Plan, truth: Plan, leeway: Int) -> Bool {
   })
 }
 
+// Expects any two sizes that are truly equal to be drawn within `leeway` of each other.
+fn expect_alike(drawn: [Int], real: [Int], leeway: Int) {
+  for a in 0..real.size {
+    for b in 0..a {
+      if real[a] == real[b] { expect (drawn[a] - drawn[b]).abs() <= leeway }
+    }
+  }
+}
+
 fn Window.expect_to_show(edit self, truth: Plan, size: (Int, Int)) {
   @session.resize(size)
   shown = @plan()
   expect outline(shown) == outline(truth)
   expect has_edges_of(shown, truth, leeway: 2)
   expect has_edges_of(transposed(shown), transposed(truth), leeway: 1)
+
+  drawn = stretches(shown[shown.size / 2], :barrier)
+  real = stretches(truth[truth.size / 2], :barrier)
+  expect_alike(drawn.map(it => it.size()), real.map(it => it.size()), leeway: 0)
+  expect_alike(spaces_between(drawn), spaces_between(real), leeway: 1)
 
   // Equal slits are drawn equal, and a gap that's level with the cup is drawn so.
   if truth == truth.reversed() { expect shown == shown.reversed() }
