@@ -179,9 +179,18 @@ fn plain_pixel(play: Play, middle: Point, width: F64, height: F64, typical: F64)
       density += play.ball.density(cell) * max(1.0 - across, 0.0) * max(1.0 - down, 0.0)
       is_in_column = column == middle_column or across < width / 2.0
       is_in_row = row == middle_row or down < height / 2.0
-      if is_in_column and is_in_row {
+      if is_in_column and is_in_row and play.lawn.terrain[cell] is not :barrier(_) {
         surface = palette.more_prominent(surface, surface_of(play.lawn.value, cell))
       }
+    }
+  }
+
+  // A barrier's thickness is a whole number of pixels, wherever it stands.
+  for feature in play.hole.features {
+    :barrier(area, _) = feature else continue
+    thickness = ((area.right - area.left) / width).round() * width
+    if (middle.x - (area.left + area.right) / 2.0).abs() < thickness / 2.0 {
+      surface = palette.more_prominent(surface, :barrier)
     }
   }
 

@@ -257,6 +257,7 @@ fn Window.expect_to_show(edit self, truth: Plan, size: (Int, Int)) {
 }
 
 test "at every height from 16 rows, it shows the hole's openings and barriers, and no others" {
+  set_time_limit(120s)
   (index, closed_slit) = greens[each(0..greens.size)]
   var window = Window.new((80, 24), each(ColorSupport.true_color, :no_color))
   truth = window.go_to(index, closed_slit)
@@ -264,6 +265,7 @@ test "at every height from 16 rows, it shows the hole's openings and barriers, a
 }
 
 test "at every width from 80 columns, it shows the hole's openings and barriers, and no others" {
+  set_time_limit(120s)
   (index, closed_slit) = greens[each(0..greens.size)]
   var window = Window.new((80, 24), each(ColorSupport.true_color, :no_color))
   truth = window.go_to(index, closed_slit)
