@@ -5,7 +5,9 @@ import extra/term_ui as ui
 import extra/tui { Frame, Run }
 import ./course
 import ./green
+import ./odds
 import ./palette { Pixel }
+import ./play { Play }
 import ./view { App }
 
 type Window { session: ui.Session, app: App, support: ColorSupport }
@@ -288,4 +290,53 @@ test "any window of 80 by 16 or larger, with any colors, shows the hole as it is
   (index, closed_slit) = greens[choice % greens.size]
   var window = Window.new((80, 24), support)
   window.expect_to_show(window.go_to(index, closed_slit), (columns, rows))
+}
+
+type Sizes = List<(u8, u8)> where it.size <= 4
+
+test "the odds are the same in any window, however small, with any colors" (
+  sizes: Sizes,
+  support: ColorSupport,
+  choice: u8,
+) {
+  (index, closed_slit) = greens[choice % greens.size]
+  var window = Window.new((80, 24), support)
+  var model = Play.new(course.holes[index], closed_slit: closed_slit)
+  _ = window.go_to(index, closed_slit)
+  model.roll()
+  for (columns, rows) in sizes {
+    window.session.resize((columns, rows / 4))
+    window.press(".".repeat(40))
+    for _ in 0..40 { model.step() }
+    window.session.resize((80, 24))
+    expect window.odds() == odds.percent(model.chance())
+  }
+}
+
+test "a smaller window shows every opening and barrier, down to the sizes in README.md" {
+  (index, closed_slit) = greens[each(0..greens.size)]
+  (support, fewest_rows) = each((ColorSupport.true_color, 9), (:no_color, 12))
+  var window = Window.new((80, 24), support)
+  expected = outline(window.go_to(index, closed_slit))
+  for rows in fewest_rows..=16 {
+    for columns in 20..80 by 3 {
+      window.session.resize((columns, rows))
+      expect outline(window.plan()) == expected
+    }
+  }
+}
+
+test "a window that's too small for that still plays" {
+  var window = Window.new((80, 24), each(ColorSupport.true_color, :no_color))
+  window.press(each("4", "6", "7"))
+  for rows in 0..12 {
+    for columns in 0..20 {
+      window.session.resize((columns, rows))
+      _ = window.look()
+    }
+  }
+
+  window.press(" m")
+  window.session.resize((80, 24))
+  expect window.look().text().contains("Strokes 1")
 }
