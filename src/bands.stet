@@ -42,8 +42,24 @@ fn are_alike(a: green.Terrain, b: green.Terrain) -> Bool {
 
 // Returns the pixel at which each band starts, and then `pixels`, or none if they can't all fit.
 pub fn place(bands: [Band], pixels: Int, cells: Int) -> List<Int>? {
+  require cells > 0, not bands.is_empty()
+
+  // They fill the axis in order, and each has at least one pixel.
+  claim if result is some(placed) {
+    placed.size == bands.size + 1
+      and placed[0] == 0
+      and placed[bands.size] == pixels
+      and every at in 0..bands.size { placed[at] < placed[at + 1] }
+  }
+
   var packed: List<Int> = [0]
-  for at, band in bands { packed.push(packed[at] + band.least_size(pixels, cells)) }
+  for at, band in bands {
+    invariant packed.size == at + 1 and packed[0] == 0
+    invariant every done in 0..at { packed[done] < packed[done + 1] }
+
+    packed.push(packed[at] + band.least_size(pixels, cells))
+  }
+
   spare = pixels - packed[bands.size]
   if spare < 0 { return none }
 
@@ -56,13 +72,17 @@ pub fn place(bands: [Band], pixels: Int, cells: Int) -> List<Int>? {
     bands[leader].best_start(pixels, cells) - packed[leader] * pixel
   })
 
-  var starts: List<Int> = [0]
+  var starts: List<Int> = [0], used = 0
   for at in 1..bands.size {
+    invariant starts.size == at and starts[0] == 0
+    invariant 0 <= used <= spare and starts[at - 1] == packed[at - 1] + used
+    invariant every done in 0..at - 1 { starts[done] < starts[done + 1] }
+
     // Where bands crowd each other, they give way equally to both sides.
     pushed_on = wanted[1..=at].max() else panic("it has this band")
     pushed_back = wanted[at..].min() else panic("it has this band")
-    nearest = (pushed_on + pushed_back + pixel).floor_div(2 * pixel)
-    starts.push(packed[at] + nearest.clamp(0, spare))
+    used = (pushed_on + pushed_back + pixel).floor_div(2 * pixel).clamp(used, spare)
+    starts.push(packed[at] + used)
   }
 
   starts + [pixels]
