@@ -10,6 +10,11 @@ measurement costs a stroke. A hit finishes the hole, and after a miss the rest o
 It looks best at 80 by 24 or larger, with 256 colors or more. With fewer, or with `NO_COLOR` set,
 the wave is shaded with characters. The finest ripples need 160 by 45 to be drawn at their true size.
 
+From 80 by 16 up, with any number of colors, it shows every opening and barrier that a hole has, each
+edge within one character of its true place. A smaller window still plays. It keeps them all down to
+20 by 12, or 20 by 9 with 256 colors, but may move them further to make room. Below that, slits can
+look shut and barriers can merge. The window never changes the odds.
+
 | Key | What it does |
 |-|-|
 | ← → | Turn the aim |
@@ -48,6 +53,9 @@ Schrödinger's equation on a grid of 160 by 80 cells, as the top of src/wave.ste
   is still taking a frame. Telling it so is only tested.
 - Taking back a tick only puts the wave and the peak back by one moment, and never undoes a
   measurement. That the view does so just when a key comes before the tick is painted is only tested.
+- When the picture shares out its rows or columns among the stretches of wall, barrier and green,
+  they stay in order and each gets at least one. Finding those stretches, that there's room for them
+  all, and drawing them are only tested.
 
 The proofs are about calls that return. They trust term_ui to report each key and tick once, and only
 say what a key can't do. That each key does its job is tested.
@@ -64,6 +72,10 @@ check or uses a looser limit, and tested that a leak just over the limit sets it
   wall, and there's no way around a barrier or a closed slit.
 - That each hole can be played in par on average, and shows the effect that it's there for.
 - The picture, whose pixels are compared with the wave and the green in windows of three sizes.
+- That the screen shows each hole's openings and barriers and no others, with equal barriers equal
+  and each edge within one character. That's tried at every width from 80 to 180 and every height
+  from 16 to 50, with color and without, and in random windows up to 500 by 140.
+- That the odds are the same in any window.
 - The meter's number and bar, the scorecard and the keys.
 - That a slow or stalled terminal is sent every moment, and that the odds last sent are the ones
   that decide. A terminal that lags may still be showing older ones, so on a slow link, pause and let
