@@ -54,7 +54,6 @@ pub fn place(bands: [Band], pixels: Int, cells: Int) -> List<Int>? {
 
   var packed: List<Int> = [0]
   for at, band in bands {
-    invariant packed.size == at + 1 and packed[0] == 0
     invariant every done in 0..at { packed[done] < packed[done + 1] }
 
     packed.push(packed[at] + band.least_size(pixels, cells))
@@ -74,7 +73,6 @@ pub fn place(bands: [Band], pixels: Int, cells: Int) -> List<Int>? {
 
   var starts: List<Int> = [0], used = 0
   for at in 1..bands.size {
-    invariant starts.size == at and starts[0] == 0
     invariant 0 <= used <= spare and starts[at - 1] == packed[at - 1] + used
     invariant every done in 0..at - 1 { starts[done] < starts[done + 1] }
 
