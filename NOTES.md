@@ -1,7 +1,8 @@
 # Notes
 
 ## Open questions
-None.
+- Should my graph jump to 100% at a hit, or fall to 0% at the moment of a miss? For now a moment keeps
+  the reading that it was measured at, as the meter's peak does. A jump would flatten both graphs.
 
 ## Rules that must always hold
 1. A measurement succeeds at exactly the odds on the meter.
@@ -13,8 +14,12 @@ None.
 6. Each measurement costs me one stroke, nothing else does, and a hit finishes the hole.
 7. While the game is paused, the wave moves only when I step it.
 8. In any window of 80 by 16 or larger, I see every opening and every barrier that the hole has, and
-   none that it hasn't.
+   none that it hasn't, with the lab open or closed.
 9. The window's size and colors change only the picture, and never the odds.
+10. The kept putt reads exactly what that putt would read if I played it to the same moment without
+    measuring, whatever I do to mine.
+11. The lab only watches. It never changes the odds or a score, and its readings never disturb the
+    wave.
 
 ## Other rules
 - The odds are rounded to 0.01% before they're shown or used, so 0.00% never hits and 100.00% never
@@ -35,8 +40,31 @@ None.
   at least one character of green between them. Equal barriers are drawn equally thick, and equal
   spaces between them differ by one character at most. An edge may be up to one character from its
   true place, and for that hole 6's picture is a column narrower than the others' in 17 rows.
-- The aiming dots cover whatever they cross, even a wall or a barrier.
+  Beside the lab the green is narrower, and an edge may be up to two characters from its place.
+- The aiming dots pass behind walls and barriers.
+- In 256 colors the grass is green, and a dip's rings are a lighter green.
+- While a slit is closed, the words under the meter say which, in place of the start of the note.
 - Stripes that are too fine for the window aren't smoothed, so they can look wider than they are.
 - A narrow window leaves out the meter's bar, then its peak and then its words, and never shows part
-  of a number.
+  of a number. Nor does any other part of the screen.
 - Brightness is relative to the wave as it is now, so colors from two moments can't be compared.
+
+## The lab's other rules
+- It starts closed, and stays open or closed from hole to hole. Opened partway through a putt, it
+  shows what it would if it had been open all along.
+- The moment counts from 0 on the tee. The peak's moment is the earliest at which the meter read it.
+- Beyond is the probability to the right of the line, rounded as the meter is. After a measurement,
+  it and the profile are those of the collapsed wave.
+- The line starts just behind the hole's last wall or barrier, or else at 80, and stops at 2 and 158.
+- The line is an arrow above the green and dashes across it. Inside a wall or a barrier it's only the
+  arrow, so that it can't seem to close an opening.
+- The profile has one strip for each row of the green. They're equally deep, and add up to Beyond.
+- The graph covers the latest 200 moments, and each column shows its highest reading. A column with
+  a miss is marked `x`, or with their number if it has several, or `+` for more than nine.
+- The profiles share a scale, and so do the graphs. Each is a round number that fits what's showing.
+- `k` replaces any kept putt, and goes back to the tee. After a hit it doesn't even open the lab.
+- The kept putt is always at my moment, so it stops at a hit, and `r` and `s` restart it.
+- `r` and `s` leave the line and the kept putt. Going to a hole, even the same one, resets the line
+  and forgets the kept putt.
+- Everything fits at 80 by 24. In a smaller window the graph gives way first, and then the profile.
+  From 80 by 16 up the numbers always show.
