@@ -4,7 +4,7 @@ import extra/tui { Run, Style }
 
 // What a pixel shows besides the wave. A pixel that covers several cells shows the latest of their
 // cases here, so that a thin barrier or the cup's rim doesn't vanish in a small window.
-pub type Surface = grass | contour | cup | rim | barrier | wall | aim
+pub type Surface = grass | contour | cup | rim | aim | barrier | wall
 
 pub fn more_prominent(a: Surface, b: Surface) -> Surface {
   if Int(a) > Int(b) { a } else { b }

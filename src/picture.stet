@@ -151,7 +151,9 @@ fn pixels_of(play: Play, viewport: Viewport, support: ColorSupport) -> List<List
     for dot in aim_line(play) {
       x = (dot.x * x_scale).floor().to_int_clamped()
       y = (dot.y * y_scale).floor().to_int_clamped()
-      if 0 <= x < viewport.columns and 0 <= y < viewport.rows { pixels[y][x].surface = :aim }
+      if 0 <= x < viewport.columns and 0 <= y < viewport.rows {
+        pixels[y][x].surface = palette.more_prominent(pixels[y][x].surface, :aim)
+      }
     }
   }
 

@@ -55,7 +55,8 @@ test "the aim line shows the direction, until the putt" {
   var play = Play.new(course.open_green)
   expect pixels_of(play, viewport, :true_color)[20][17..].count(pixel => pixel.surface is :aim) == 8
   for _ in 0..45 { play.adjust(:turn_left) }
-  expect pixels_of(play, viewport, :true_color)[..20].count(row => row[16].surface is :aim) == 8
+  upward = pixels_of(play, viewport, :true_color)[..20].map(row => row[16].surface)
+  expect upward.count(surface => surface is :aim) == 7 and upward[0] is :wall  // One is behind it.
 
   play.roll()
   expect pixels_of(play, viewport, :true_color)

@@ -196,8 +196,7 @@ test "hole 7 has six equal ridges, evenly spaced" {
 const greens: List<(Int, Int?)> =
   List.filled_by(course.holes.size, index => (index, none)) + [(3, 0), (3, 1)]
 
-// Goes to a green, and pauses just after the putt, so that no aiming dots cover it. Returns the
-// cells that the wave rolls on.
+// Goes to a green, and pauses just after the putt. Returns the cells that the wave rolls on.
 fn Window.go_to(edit self, index: Int, closed_slit: Int?) -> Plan {
   @press("{index + 1}{"s".repeat((closed_slit else -1) + 1)}  ")
   terrain = course.holes[index].green(closed_slit).terrain
@@ -339,4 +338,27 @@ test "a window that's too small for that still plays" {
   window.press(" m")
   window.session.resize((80, 24))
   expect window.look().text().contains("Strokes 1")
+}
+
+test "without color at 80 by 16, the wall between the slits shows on the tee" {
+  var window = Window.new((80, 16), :no_color)
+  window.press("4")
+  expect window.openings().size == 2
+}
+
+test "the aiming dots cover no wall, rail or barrier, at any strength" {
+  (index, closed_slit) = greens[each(0..greens.size)]
+  var window = Window.new((80, 16), each(ColorSupport.true_color, :no_color))
+  _ = window.go_to(index, closed_slit)
+  without_dots = window.plan()
+  window.press("r{"\x1b[B".repeat(4)}")
+  for _ in 1..=9 {
+    expect window.plan() == without_dots
+    window.press("\x1b[A")
+  }
+
+  for _ in 0..18 {
+    window.press("\x1b[D".repeat(5))
+    expect window.plan() == without_dots
+  }
 }
