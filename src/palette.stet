@@ -57,10 +57,20 @@ fn lit(surface: Rgb, glow: Glow) -> Rgb {
   ramp[stop - 1].toward(ramp[stop], glow - stop * span, span)
 }
 
-fn Pixel.color(self) -> tui.Color {
+// The 256 colors have no green as dark as the grass, so the nearest would be a gray. There the
+// ground has at least the green of their two darkest greens, which the wave then adds to.
+table least_green(surface: Surface, support: ColorSupport) -> Int {
+  :grass   | :ansi256 => 95
+  :contour | :ansi256 => 135
+  _        | _        => 0
+}
+
+fn Rgb.with_green_from(self, least: Int) -> Rgb { rgb(@red, max(@green, least), @blue) }
+
+fn Pixel.color(self, support: ColorSupport) -> tui.Color {
   unlit = surface_color(@surface)
   shown = match @surface {
-    :grass | :contour | :cup => lit(unlit, @glow)
+    :grass | :contour | :cup => lit(unlit, @glow).with_green_from(least_green(@surface, support))
     // These have to stay recognizable under the wave.
     :rim | :barrier => unlit.toward(rgb(255, 255, 255), @glow, 3 * brightest)
     :wall | :aim => unlit
@@ -96,7 +106,8 @@ pub table splits_characters(support: ColorSupport) -> Bool {
 // Returns the character that shows two pixels, one above the other.
 pub fn stacked(upper: Pixel, lower: Pixel, support: ColorSupport) -> Run {
   if splits_characters(support) {
-    return Run { text: "▀", style: Style { color: upper.color(), background: lower.color() } }
+    style = Style { color: upper.color(support), background: lower.color(support) }
+    return Run { text: "▀", style }
   }
 
   surface = more_prominent(upper.surface, lower.surface)
@@ -115,7 +126,8 @@ test "more probability always looks brighter" {
 
 test "the wave shows on everything that it can be on" {
   surface = each(Surface.grass, :contour, :cup, :rim, :barrier)
-  shown = [0, brightest / 2, brightest].map(glow => Pixel { surface, glow }.color())
+  support = each(ColorSupport.true_color, :ansi256)
+  shown = [0, brightest / 2, brightest].map(glow => Pixel { surface, glow }.color(support))
   expect shown[0] != shown[1] and shown[1] != shown[2]
 }
 
