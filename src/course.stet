@@ -20,6 +20,13 @@ pub fn Hole.green(self, closed_slit: Int? = none) -> Green {
   Green.new(features, @cup)
 }
 
+// A hole's slits are listed from the top.
+pub const slit_names = ["upper", "lower"]
+
+// What a hole teaches while one of its slits is closed.
+pub const one_slit_note = "With one way through, the dark bands beside the cup fill in. Finer "
+  + "ripples are echoes off the rail."
+
 pub const holes = [
   open_green,
   bank_shot,

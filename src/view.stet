@@ -195,14 +195,20 @@ fn header(play: Play, index: Int) {
 }
 
 fn commentary(play: Play) {
-  measured = play.measured else return ui.text(play.hole.note)
-  chance = odds.percent(measured.chance)
+  slit = play.closed_slit.map(index => " The {course.slit_names[index]} slit is closed.") else ""
+  measured = play.measured else {
+    if slit.is_empty() { return ui.text(play.hole.note) }
+    closed = Run { text: slit.trim(), style: bold }
+    return ui.styled_text([closed, Run { text: " {course.one_slit_note}" }])
+  }
+
+  outcome = "You measured at {odds.percent(measured.chance)}.{slit}"
   if measured.is_hit {
-    ui.label("In the hole! You measured at {chance}.", style: Style { color: :green, bold: true })
+    ui.label("In the hole! {outcome}", style: Style { color: :green, bold: true })
     strokes = play.strokes.with_noun("stroke", "strokes")
     ui.label("That's {scorecard.verdict(play.strokes, play.hole.par)}, with {strokes}.")
   } else {
-    ui.label("Miss. You measured at {chance}.", style: Style { color: :red, bold: true })
+    ui.label("Miss. {outcome}", style: Style { color: :red, bold: true })
     ui.label("That emptied the cup and scaled the rest of the wave back up to 100%.")
   }
 }

@@ -161,6 +161,22 @@ test "s closes a slit, and is offered only where there is one" {
   expect student.look().contains("s slits") and student.app.game.play.closed_slit == 0
 }
 
+test "it says which slit is closed: on the tee, under way, after a miss and after a hit" {
+  (keys, words) = each(("4s", "The upper slit is closed."), ("4ss", "The lower slit is closed."))
+  var student = Student.new()
+  student.session.resize((80, each(16, 24)))
+  for more in [keys, " ", "m", ".".repeat(120)] {
+    student.press(more)
+    expect student.look().contains(words) and not student.look().contains("…")
+  }
+
+  Random.below.answer_next(0)
+  student.press("m")
+  expect student.look().contains("In the hole!") and student.look().contains(words)
+  student.press("4sss")
+  expect not student.look().contains("closed")
+}
+
 test "a closed slit is drawn as wall, and an open one isn't" {
   var student = Student.new()
   student.press("4")
