@@ -1,6 +1,7 @@
 // One hole as it's played. This module knows nothing about the screen.
 import ./course { Hole }
 import ./green { Green }
+import ./history { History }
 import ./odds { Odds }
 import ./shot { Adjustment, Shot }
 import ./wave { Medium, Wave }
@@ -10,7 +11,7 @@ pub type Phase = aiming | rolling | paused | sunk
 pub data Measurement { chance: Odds, is_hit: Bool }
 
 // All that a tick changes.
-data Snapshot { ball: Wave, peak: Odds }
+data Snapshot { ball: Wave, history: History }
 
 pub type Play {
   pub readonly hole: Hole,
@@ -23,8 +24,7 @@ pub type Play {
   pub readonly ball: Wave,
   pub readonly phase: Phase = :aiming,
   pub readonly strokes: Int = 0,
-  // The best odds that this putt has had while it rolled.
-  pub readonly peak: Odds = 0,
+  pub readonly history: History,
   // The latest measurement of this putt.
   pub readonly measured: Measurement? = none,
   // What `undo_tick` goes back to.
@@ -41,7 +41,7 @@ pub type Play {
   // Nothing carries over from one putt to the next.
   claim if @phase is :aiming {
     identical(@ball, Wave.new(@shot.packet(@hole.tee), @lawn.value))
-      and @peak == 0
+      and identical(@history, History.new())
       and @measured is none
   }
 
@@ -84,6 +84,7 @@ pub fn Play.new(
     ball: Wave.new(shot.packet(hole.tee), lawn),
     lawn: Frozen.of(lawn),
     strokes,
+    history: History.new(),
   }
 }
 
@@ -109,7 +110,7 @@ pub fn Play.return_to_tee(edit self) {
   if @phase is :sunk { return }
   @ball = Wave.new(@shot.packet(@hole.tee), @lawn.value)
   @phase = :aiming
-  @peak = 0
+  @history = History.new()
   @measured = none
   @before_tick = none
 }
@@ -148,29 +149,30 @@ pub fn Play.tick(edit self) {
   claim if old @phase is :rolling {
     @phase is :rolling
       and identical(@ball, a_moment_later(old @ball, @medium.value))
-      and @peak == max(old @peak, @chance())
+      and @history.moment == old @history.moment + 1
+      and @history.peak == max(old @history.peak, @chance())
       and @before_tick is some(earlier)
-      and identical(earlier.value, Snapshot { ball: old @ball, peak: old @peak })
+      and identical(earlier.value, Snapshot { ball: old @ball, history: old @history })
   }
 
   if @phase is not :rolling { return }
-  @before_tick = Frozen.of(Snapshot { ball: copy @ball, peak: @peak })
+  @before_tick = Frozen.of(Snapshot { ball: copy @ball, history: copy @history })
   @ball.advance(@medium.value)
-  @peak = max(@peak, @chance())
+  @history.add_moment(@chance())
 }
 
 // Takes back a tick, if nothing has happened since.
 pub fn Play.undo_tick(edit self) {
-  claim identical(self, Play { ..old self, ball: @ball, peak: @peak, before_tick: none })
+  claim identical(self, Play { ..old self, ball: @ball, history: @history, before_tick: none })
   claim if old @before_tick is some(earlier) {
-    identical(@ball, earlier.ball) and @peak == earlier.peak
+    identical(@ball, earlier.ball) and identical(@history, earlier.history)
   } else {
     identical(self, old self)
   }
 
   earlier = @before_tick.take() else return
   @ball = earlier.ball
-  @peak = earlier.peak
+  @history = earlier.history
 }
 
 // Moves the wave on by one moment, and holds it there.
@@ -221,12 +223,15 @@ pub fn Play.measure(edit self) {
     @ball.keeps_shape_of(old @ball, @lawn.value, is_inside: @phase is :sunk)
   }
 
-  // The green and the settings stay as they were.
+  // The green, the settings, the moment and the peak stay as they were.
+  claim @history.moment == old @history.moment and @history.peak == old @history.peak
+  claim @history.peak_moment == old @history.peak_moment
   claim identical(self, Play {
     ..old self,
     ball: @ball,
     phase: @phase,
     strokes: @strokes,
+    history: @history,
     measured: @measured,
     before_tick: none,
   })
@@ -238,5 +243,5 @@ pub fn Play.measure(edit self) {
   @before_tick = none
   @measured = Measurement { chance, is_hit }
   @ball.collapse(@lawn.value, was_in_cup: is_hit)
-  if is_hit { @phase = :sunk }
+  if is_hit { @phase = :sunk } else { @history.add_miss() }
 }

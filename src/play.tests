@@ -57,16 +57,16 @@ test "a step is the same moment that a tick would have been" {
   expect stepped.phase is :paused and stepped.ball == ticked.ball
 }
 
-test "a tick can be undone once, with its peak" {
+test "a tick can be undone once, with its moment and its peak" {
   var play = Play.new(course.open_green)
   play.roll()
   for _ in 0..110 { play.tick() }  // The odds are still rising.
   before = copy play
   play.tick()
-  expect play.peak > before.peak
+  expect play.history.peak > before.history.peak
   for _ in 0..2 {
     play.undo_tick()
-    expect play.ball == before.ball and play.peak == before.peak
+    expect play.ball == before.ball and play.history == before.history
   }
 }
 
@@ -76,6 +76,20 @@ test "a miss can't be undone" {
   play.measure()
   play.undo_tick()
   expect play.chance() == 0 and play.strokes == 1
+}
+
+test "a miss is recorded at its moment, and going back to the tee starts the count again" {
+  var play = near_the_cup()
+  chance = play.chance()
+  Random.below.answer_next(losing_ticket)
+  play.measure()
+  play.step()
+  expect play.history.moment == 141
+  expect play.history.readings[140..]
+    == [history.Reading { chance, misses: 1 }, history.Reading { chance: play.chance() }]
+
+  play.return_to_tee()
+  expect play.history == History.new()
 }
 
 test "settings change only at the tee, and going back there keeps them and the strokes" {
@@ -159,7 +173,7 @@ test "it holds on every hole from the real tee, through misses and with each sli
   for _ in 0..each(0..=hole.slits.size) { play.switch_slit() }
   play.roll()
   for _ in 0..30 { play.act_and_check([:wait, :wait, :miss]) }
-  expect play.strokes == 30 and play.peak > 10
+  expect play.strokes == 30 and play.history.peak > 10
 }
 
 // Putts at the two slits after switching them this often, and returns the probability in each row

@@ -73,7 +73,7 @@ pub fn show(edit app: App, support: ColorSupport, is_painting: Bool) {
   // The meter and the picture are given the hole as this event has left it.
   claim every picture.draw(_, drawn, _) returned _ { identical(drawn, app.game.play) }
   claim every meter.show(chance, peak) returned _ {
-    chance == app.game.play.chance() and peak == app.game.play.peak
+    chance == app.game.play.chance() and peak == app.game.play.history.peak
   }
 
   keep_time(edit app, is_painting)
@@ -83,7 +83,7 @@ pub fn show(edit app: App, support: ColorSupport, is_painting: Bool) {
   play = app.game.play
   header(play, app.game.index)
   ui.canvas((edit frame) => picture.draw(edit frame, play, support))
-  meter.show(play.chance(), play.peak)
+  meter.show(play.chance(), play.history.peak)
   ui.column(height: :fixed(2), () => commentary(play))
   slit_hint: List<Text> = if play.can_switch_slit() { ["s slits"] } else { [] }
   key_hints(hints(play.phase) + slit_hint + ["1-9 hole", "? help", "q quit"])

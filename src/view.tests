@@ -117,13 +117,13 @@ test "the bar follows the odds: down from the peak, empty after a miss and full 
   student.press(" ")
   student.wait(160)
   play = copy student.app.game.play
-  expect 1000 < play.chance() < play.peak - 500
-  expect_meter(student.look(), play.chance(), play.peak)
+  expect 1000 < play.chance() < play.history.peak - 500
+  expect_meter(student.look(), play.chance(), play.history.peak)
 
   is_lucky = each(true, false)
   Random.below.answer_next(if is_lucky { 0 } else { 9999 })
   student.press("m")
-  expect_meter(student.look(), if is_lucky { 10_000 } else { 0 }, play.peak)
+  expect_meter(student.look(), if is_lucky { 10_000 } else { 0 }, play.history.peak)
   expect student.look().contains("You measured at {odds.percent(play.chance())}.")
 }
 
@@ -354,7 +354,7 @@ test "a key acts on the wave that was last painted, whenever it comes" (presses:
     play = expected.play
     screen = student.look()
     expect student.app.game.play.ball == play.ball and student.app.game.play.phase == play.phase
-    expect_meter(screen, play.chance(), play.peak)
+    expect_meter(screen, play.chance(), play.history.peak)
     expect screen.contains("{play.hole.name}  Par {play.hole.par}  Strokes {play.strokes} ")
     expect screen.contains("Paused") == (play.phase is :paused)
     expect screen.contains("You measured at") == (play.measured is not none)

@@ -1,0 +1,61 @@
+// What the meter has read during one putt.
+import ./odds { Odds }
+
+// How many moments are remembered.
+pub const span = 200
+
+// What the meter read when a moment came, and how many measurements then missed.
+pub data Reading { chance: Odds, misses: Int = 0 }
+
+pub type History {
+  // How many moments have passed since the tee.
+  pub readonly moment: Int,
+  // The best odds that the putt has had while it rolled, and the first moment that had them.
+  pub readonly peak: Odds,
+  pub readonly peak_moment: Int,
+  // One for each of the latest moments, ending with this one.
+  pub readonly readings: List<Reading>,
+}
+  claim 0 <= @peak_moment <= @moment and @readings.size == min(@moment + 1, span)
+
+// No wave starts in the cup.
+pub fn History.new() -> History {
+  History { moment: 0, peak: 0, peak_moment: 0, readings: [Reading { chance: 0 }] }
+}
+
+// The moment of the first of `readings`.
+pub fn History.first_moment(self) -> Int { @moment + 1 - @readings.size }
+
+pub fn History.add_moment(edit self, chance: Odds) {
+  claim @moment == old @moment + 1 and @peak == max(old @peak, chance)
+  claim @peak_moment == if @peak == old @peak { old @peak_moment } else { @moment }
+
+  @moment += 1
+  if chance > @peak { (@peak, @peak_moment) = (chance, @moment) }
+  if @readings.size == span { _ = @readings.remove(0) }
+  @readings.push(Reading { chance })
+}
+
+pub fn History.add_miss(edit self) {
+  claim identical(self, History { ..old self, readings: @readings })
+
+  @readings[@readings.size - 1].misses += 1
+}
+
+test "the peak's moment is the earliest that read it" {
+  var history = History.new()
+  for chance in [0, 7, 9, 9, 3, 9] { history.add_moment(chance) }
+  expect (history.moment, history.peak, history.peak_moment) == (6, 9, 3)
+}
+
+test "it remembers the latest 200 moments with their misses, and an older peak" {
+  var history = History.new()
+  for moment in 1..=250 {
+    history.add_moment(1000 - moment)
+    if moment is 50 | 51 { history.add_miss() }
+  }
+
+  expect history.first_moment() == 51 and history.readings.size == 200
+  expect history.readings[..2] == [Reading { chance: 949, misses: 1 }, Reading { chance: 948 }]
+  expect (history.peak, history.peak_moment) == (999, 1)
+}
