@@ -1,5 +1,6 @@
 // A round of the course: which hole is being played, and the score on each.
 import ./course
+import ./lab { Lab }
 import ./play { Play }
 import ./shot { Shot }
 
@@ -22,10 +23,15 @@ pub spec fn Score.is_a_stroke_after(self, earlier: Score) -> Bool {
 type Card = List<Score> where it.size == course.holes.size
 
 // The current hole's entry in `card` is as it was on arrival. `score` brings it up to date.
-pub type Game { pub readonly index: HoleIndex, pub play: Play, card: Card }
+pub type Game { pub readonly index: HoleIndex, pub play: Play, pub lab: Lab, card: Card }
 
 pub fn Game.new() -> Game {
-  Game { index: 0, play: Play.new(course.holes[0]), card: List.filled(course.holes.size, Score {}) }
+  Game {
+    index: 0,
+    play: Play.new(course.holes[0]),
+    lab: Lab.new(course.holes[0]),
+    card: List.filled(course.holes.size, Score {}),
+  }
 }
 
 pub fn Game.score(self, index: HoleIndex) -> Score {
@@ -54,6 +60,7 @@ pub fn Game.go_to(edit self, index: HoleIndex) {
   @card[@index] = @score(@index)
   @index = index
   @play = Play.new(course.holes[index], @card[index].spent)
+  @lab = Lab.new(course.holes[index])
 }
 
 // Looks onward from the current hole, and then from the start.

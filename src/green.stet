@@ -8,7 +8,7 @@ pub const depth = 80
 pub const cell_count = width * depth
 
 // The thickness of the wall around every green.
-const rail = 2
+pub const rail = 2
 
 pub type Grid<T> = List<T> where it.size == cell_count
 

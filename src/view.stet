@@ -5,6 +5,7 @@ import extra/tui { Run, Style }
 import ./course
 import ./game { Game }
 import ./help
+import ./lab_view
 import ./meter
 import ./odds
 import ./picture
@@ -27,7 +28,12 @@ const adjustment_keys: List<(tui.Key, Adjustment)> = [
   (:char('-'), :narrower),
 ]
 
-pub type App { game: Game, sheet: Sheet? = none, ticked_at: Duration? = none }
+pub type App {
+  game: Game,
+  is_lab_open: Bool = false,
+  sheet: Sheet? = none,
+  ticked_at: Duration? = none,
+}
 
 // A page that covers the green. Time stands still behind it.
 type Sheet = help | scorecard
@@ -78,11 +84,19 @@ pub fn show(edit app: App, support: ColorSupport, is_painting: Bool) {
 
   keep_time(edit app, is_painting)
   handle_play_keys(edit app.game.play)
+  handle_lab_keys(edit app)
   handle_course_keys(edit app)
 
   play = app.game.play
   header(play, app.game.index)
-  ui.canvas((edit frame) => picture.draw(edit frame, play, support))
+  ui.canvas((edit frame) => {
+    if app.is_lab_open {
+      lab_view.draw(edit frame, play, app.game.lab, support)
+    } else {
+      picture.draw(edit frame, play, support)
+    }
+  })
+
   meter.show(play.chance(), play.history.peak)
   ui.column(height: :fixed(2), () => commentary(play))
   slit_hint: List<Text> = if play.can_switch_slit() { ["s slits"] } else { [] }
@@ -137,6 +151,16 @@ fn handle_play_keys(edit play: Play) {
   if ui.is_pressed(:char('m')) { play.measure() }
   if ui.is_pressed(:char('s')) { play.switch_slit() }
   if ui.is_pressed(:char('r')) { play.return_to_tee() }
+}
+
+fn handle_lab_keys(edit app: App) {
+  if ui.is_pressed(:char('l')) { app.is_lab_open = not app.is_lab_open }
+  for (key, cells) in [('[', -1), (']', 1)] {
+    if ui.is_pressed(:char(key)) {
+      app.game.lab.move_line(cells)
+      app.is_lab_open = true
+    }
+  }
 }
 
 fn handle_course_keys(edit app: App) {

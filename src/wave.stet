@@ -175,6 +175,14 @@ pub fn Wave.probability_in_cup(self, lawn: Green) -> F64 {
   sum
 }
 
+// The probability in each row, from the top, of the cells from `first_column` to the right edge.
+pub fn Wave.rows_from(self, first_column: Int) -> List<F64> {
+  List.filled_by(green.depth, row => {
+    cells = @amplitudes[cell_at(first_column, row)..cell_at(green.width, row)]
+    math.sum_of(cells, amplitude => amplitude.squared_size())
+  })
+}
+
 // The probability inside the cup's rim, or outside it.
 fn Wave.probability_on_side(self, lawn: Green, is_inside: Bool) -> F64 {
   math.sum_of_pairs(@amplitudes, lawn.is_in_cup, (amplitude, is_in_cup) => {

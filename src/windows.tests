@@ -10,19 +10,19 @@ import ./palette { Pixel }
 import ./play { Play }
 import ./view { App }
 
-type Window { session: ui.Session, app: App, support: ColorSupport }
+pub data Window { session: ui.Session, app: App, support: ColorSupport }
 
-fn Window.new(size: (Int, Int), support: ColorSupport) -> Window {
+pub fn Window.new(size: (Int, Int), support: ColorSupport) -> Window {
   Window { session: ui.Session.new(size), app: App.new(), support }
 }
 
-fn Window.look(edit self) -> Frame {
+pub fn Window.look(edit self) -> Frame {
   @session.render((edit provider) => with ui.View = edit provider {
     view.show(edit @app, @support, is_painting: false)
   })
 }
 
-fn Window.press(edit self, keys: Str) {
+pub fn Window.press(edit self, keys: Str) {
   @session.advance(1ms)
   @session.send_keys(keys)
   _ = @look()
@@ -33,7 +33,7 @@ fn Window.putt(edit self, strength: Int, moments: Int) {
   @press("{"\x1b[A".repeat(strength - 5)}++  {".".repeat(moments)}")
 }
 
-fn Window.odds(edit self) -> Text {
+pub fn Window.odds(edit self) -> Text {
   screen = @look().text()
   (_, some(rest)) = screen.cut_text("In the cup") else panic("there's no meter")
   rest.words().first() else panic("the meter is blank")

@@ -1,0 +1,22 @@
+import ./course
+import ./shot { Shot }
+
+// Returns a putt that has gone through the lower slit, and partly back off the wall.
+fn through_one_slit() -> Play {
+  var play = Play.new(course.two_slits, shot: Shot { strength: 9, spread: 8 }, closed_slit: 0)
+  play.roll()
+  for _ in 0..88 { play.tick() }
+  play
+}
+
+test "wherever the line is, Beyond is a plain sum over the cells to its right" {
+  play = through_one_slit()
+  for line in 2..=158 {
+    var sum = 0.0
+    for cell in 0..green.cell_count {
+      if green.center_of(cell).x > F64(line) { sum += play.ball.density(cell) }
+    }
+
+    expect (F64(Lab { line }.beyond(play)) / 10_000.0).is_near(sum, 0.0000501)
+  }
+}
