@@ -53,6 +53,15 @@ pub fn Green.new(features: [Feature], cup: Circle) -> Green {
   }
 }
 
+// Whether a column has no wall or barrier between the rails.
+pub fn Green.is_clear(self, column: Int) -> Bool {
+  for row in rail..depth - rail {
+    if @terrain[cell_at(column, row)] is not :grass(_) { return false }
+  }
+
+  true
+}
+
 fn terrain_at(point: Point, features: [Feature]) -> Terrain {
   inside_rail = rectangle(F64(rail), F64(rail), F64(width - rail), F64(depth - rail))
   if not inside_rail.has(point) { return :wall }

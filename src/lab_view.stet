@@ -22,20 +22,29 @@ pub fn draw(edit frame: Frame, play: Play, lab: Lab, support: ColorSupport) {
   panel_left = frame.columns - panel_width
   green_columns = panel_left - 1
   if green_columns < least_green_columns {
+    var area = Frame.new((frame.columns, max(frame.rows - 1, 0)))
+    picture.draw(edit area, play, support)
+    frame.put_frame(0, 1, area)
     frame.put(0, 0, "No room for the lab", dim)
-    return draw_green(edit frame, frame.columns, play, support)
+    return
   }
 
-  frame.put(0, 0, "Line at {lab.line}", Style {})
-  draw_green(edit frame, green_columns, play, support)
+  draw_green(edit frame, green_columns, play, lab.line, support)
   for row, line in lines { frame.put(panel_left, row, line.text, line.style) }
 }
 
 // Draws the green at the left of the frame, and leaves a row above it and one below for labels.
-fn draw_green(edit frame: Frame, columns: Int, play: Play, support: ColorSupport) {
+fn draw_green(edit frame: Frame, columns: Int, play: Play, line: Int, support: ColorSupport) {
   var area = Frame.new((columns, max(frame.rows - 2, 0)))
-  picture.draw(edit area, play, support)
+  picture.draw(edit area, play, support, line)
   frame.put_frame(0, 1, area)
+
+  place = picture.place(area, play.lawn.value)
+  arrow = place.column_of(play.lawn.value, line)
+  label = "Line at {line}"
+  label_left = if arrow + 2 + label.size <= columns { arrow + 2 } else { arrow - 1 - label.size }
+  frame.put(arrow, place.top, "▼", Style { bold: true })
+  frame.put(label_left, place.top, label, Style {})
 }
 
 // Returns one run for each row.

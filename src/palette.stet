@@ -114,6 +114,14 @@ pub fn stacked(upper: Pixel, lower: Pixel, support: ColorSupport) -> Run {
   Pixel { surface, glow: (upper.glow + lower.glow) / 2 }.character()
 }
 
+// Returns a dash of the lab's line, over two pixels, or none if it would hide more than the wave.
+pub fn dashed(upper: Pixel, lower: Pixel, support: ColorSupport) -> Run? {
+  if more_prominent(upper.surface, lower.surface) is not :grass | :contour | :cup { return none }
+  if not splits_characters(support) { return Run { text: "╎", style: Style { bold: true } } }
+  ink: tui.Color = if upper.glow > brightest / 2 { :rgb(0, 0, 0) } else { :rgb(255, 255, 255) }
+  Run { text: "╎", style: Style { color: ink, background: upper.color(support) } }
+}
+
 test "more probability always looks brighter" {
   unlit = surface_color(each(Surface.grass, :contour, :cup))
   lightness = List.filled_by(brightest + 1, glow => {

@@ -160,15 +160,51 @@ fn pixels_of(play: Play, viewport: Viewport, support: ColorSupport) -> List<List
   pixels
 }
 
-pub fn draw(edit frame: Frame, play: Play, support: ColorSupport) {
-  viewport = Viewport.fitting(frame).trimmed_for(play.lawn.value)
-  pixels = pixels_of(play, viewport, support)
-  left = (frame.columns - viewport.columns) / 2
-  top = (frame.rows - viewport.rows / 2) / 2
-  for row in 0..viewport.rows / 2 {
-    for x in 0..viewport.columns {
-      character = palette.stacked(pixels[2 * row][x], pixels[2 * row + 1][x], support)
-      frame.put(left + x, top + row, character.text, character.style)
+// Where the picture is in a frame, in characters.
+pub data Place { left: Int, top: Int, columns: Int, rows: Int }
+
+pub fn place(frame: Frame, lawn: Green) -> Place {
+  viewport = Viewport.fitting(frame).trimmed_for(lawn)
+  (columns, rows) = (viewport.columns, viewport.rows / 2)
+  Place { left: (frame.columns - columns) / 2, top: (frame.rows - rows) / 2, columns, rows }
+}
+
+// A line runs between two columns of cells. It's drawn on the right one, unless only the left is
+// clear.
+fn cells_beside(lawn: Green, line: Int) -> Int {
+  if lawn.is_clear(line - 1) and not lawn.is_clear(line) { line - 1 } else { line }
+}
+
+// The frame's column for the lab's line. Walls and barriers may be drawn a little out of place, so
+// it moves with them, to stay on its true side of each.
+pub fn Place.column_of(self, lawn: Green, line: Int) -> Int {
+  cell = cells_beside(lawn, line)
+  true_column = (2 * cell + 1) * @columns / (2 * green.width)
+  across = bands.across(lawn)
+  starts = bands.place(across, @columns, green.width) else return @left + true_column
+  at = across.find_where(band => cell < band.end) else panic("every cell is in a band")
+  @left + true_column.clamp(starts[at], starts[at + 1] - 1)
+}
+
+// `line` is the lab's. It's dashed, so that the green shows between two barriers that it parts, and
+// left out inside a wall, where it would seem to close an opening.
+pub fn draw(edit frame: Frame, play: Play, support: ColorSupport, line: Int? = none) {
+  lawn = play.lawn.value
+  area = place(frame, lawn)
+  pixels = pixels_of(play, Viewport { columns: area.columns, rows: 2 * area.rows }, support)
+  dashed_column: Int? = if line is some(at) and lawn.is_clear(cells_beside(lawn, at)) {
+    area.column_of(lawn, at)
+  } else {
+    none
+  }
+
+  for row in 0..area.rows {
+    for x in 0..area.columns {
+      (upper, lower) = (pixels[2 * row][x], pixels[2 * row + 1][x])
+      is_dash = dashed_column == area.left + x and row % 2 == 0
+      dash = if is_dash { palette.dashed(upper, lower, support) } else { none }
+      character = dash else palette.stacked(upper, lower, support)
+      frame.put(area.left + x, area.top + row, character.text, character.style)
     }
   }
 }

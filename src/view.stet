@@ -77,7 +77,7 @@ pub fn show(edit app: App, support: ColorSupport, is_painting: Bool) {
   claim Play.step called or Play.tick.calls.size <= (if is_painting { 0 } else { 1 })
 
   // The meter and the picture are given the hole as this event has left it.
-  claim every picture.draw(_, drawn, _) returned _ { identical(drawn, app.game.play) }
+  claim every picture.draw(_, drawn, _, _) returned _ { identical(drawn, app.game.play) }
   claim every meter.show(chance, peak) returned _ {
     chance == app.game.play.chance() and peak == app.game.play.history.peak
   }

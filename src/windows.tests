@@ -69,7 +69,7 @@ fn halves(character: Char, run: Run) -> (Seen, Seen) {
 // Reads the picture from rail to rail, as two rows for each row of characters.
 fn Window.plan(edit self) -> Plan {
   frame = @look()
-  var plan = Plan()
+  var screen = Plan()
   for runs in frame.runs()[1..frame.rows - 4] {
     var upper = List<Seen>(), lower = List<Seen>()
     for run in runs {
@@ -80,15 +80,17 @@ fn Window.plan(edit self) -> Plan {
       }
     }
 
-    left = upper.find(:wall) else continue
-    right = upper.find_last_where(seen => seen is :wall) else panic("it has a wall")
-    plan.append([copy upper[left..=right], copy lower[left..=right]])
+    screen.append([upper, lower])
   }
 
-  plan
+  // The lab's bars look like wall, but they're to the right of the top rail's end.
+  left = screen.filter_map(row => row.find(:wall)).min() else panic("there's no picture")
+  rows = screen.filter(row => row.get(left) == :wall)
+  top_rail = stretches(rows[0], :wall)[0]
+  rows.map(row => copy row[top_rail.start..top_rail.end])
 }
 
-data Stretch { start: Int, end: Int }
+pub data Stretch { start: Int, end: Int }
 
 // Returns each unbroken stretch of one thing along a line.
 fn stretches(line: [Seen], wanted: Seen) -> List<Stretch> {
@@ -106,7 +108,7 @@ fn stretches(line: [Seen], wanted: Seen) -> List<Stretch> {
 }
 
 // Returns the rows of each opening in the wall that stands across hole 3 or 4.
-fn Window.openings(edit self) -> List<Stretch> {
+pub fn Window.openings(edit self) -> List<Stretch> {
   plan = @plan()
   by_the_rail = plan.first_where(row => row.has(:open)) else panic("it's all wall")
   [_, wall, _] = stretches(by_the_rail, :wall) else panic("there's one wall between the rails")
@@ -241,12 +243,13 @@ fn expect_alike(drawn: [Int], real: [Int], leeway: Int) {
   }
 }
 
-fn Window.expect_to_show(edit self, truth: Plan, size: (Int, Int)) {
+// `leeway` is how many characters an edge may be from its true place.
+fn Window.expect_to_show(edit self, truth: Plan, size: (Int, Int), leeway: Int = 1) {
   @session.resize(size)
   shown = @plan()
   expect outline(shown) == outline(truth)
-  expect has_edges_of(shown, truth, leeway: 2)
-  expect has_edges_of(transposed(shown), transposed(truth), leeway: 1)
+  expect has_edges_of(shown, truth, 2 * leeway)
+  expect has_edges_of(transposed(shown), transposed(truth), leeway)
 
   drawn = stretches(shown[shown.size / 2], :barrier)
   real = stretches(truth[truth.size / 2], :barrier)
@@ -342,7 +345,7 @@ test "a window that's too small for that still plays" {
 
 test "without color at 80 by 16, the wall between the slits shows on the tee" {
   var window = Window.new((80, 16), :no_color)
-  window.press("4")
+  window.press(each("4", "4l"))
   expect window.openings().size == 2
 }
 
@@ -360,5 +363,61 @@ test "the aiming dots cover no wall, rail or barrier, at any strength" {
   for _ in 0..18 {
     window.press("\x1b[D".repeat(5))
     expect window.plan() == without_dots
+  }
+}
+
+test "beside the lab, each small window from 80 by 16 shows the hole's openings and barriers" {
+  set_time_limit(120s)
+  (index, closed_slit) = greens[each(0..greens.size)]
+  var window = Window.new((80, 24), each(ColorSupport.true_color, :no_color))
+  truth = window.go_to(index, closed_slit)
+  window.press("l")
+  for rows in 16..=28 { window.expect_to_show(truth, (80, rows), leeway: 2) }
+  for columns in 81..=110 { window.expect_to_show(truth, (columns, 24), leeway: 2) }
+}
+
+test "beside the lab, any larger window shows them too" (
+  columns: Columns,
+  rows: Rows,
+  support: ColorSupport,
+  choice: u8,
+) {
+  set_time_limit(120s)
+  (index, closed_slit) = greens[choice % greens.size]
+  var window = Window.new((80, 24), support)
+  window.press("l")
+  window.expect_to_show(window.go_to(index, closed_slit), (columns, rows), leeway: 2)
+}
+
+// Returns each column of the screen that has this character.
+fn columns_with(screen: Str, wanted: Char) -> List<Int> {
+  without_repeats(screen.lines().filter_map(line => line.char_list().find(wanted)))
+}
+
+test "wherever the line is, it's marked on its true side of each wall and barrier, and hides none" {
+  set_time_limit(120s)
+  (index, closed_slit) = greens[each(0, 1, 2, 3, 4, 5, 6, 9)]
+  (size, support) = each(((80, 16), ColorSupport.no_color), ((80, 24), :true_color))
+  var window = Window.new(size, support)
+  cells = window.go_to(index, closed_slit)
+  window.press("[".repeat(100))
+  first_seen = window.plan()
+  expect outline(first_seen) == outline(cells)
+
+  // These are lists of columns, so their edges are where walls and barriers begin and end.
+  (shown, truth) = (transposed(first_seen), transposed(cells))
+  left = window.look().text().lines()[8].skip(0, " ")
+  for line in 2..=158 {
+    screen = window.look().text()
+    expect window.plan() == first_seen and screen.contains("Line at {line}")
+    [arrow] = columns_with(screen, '▼') else panic("there's one arrow")
+    band = edges(shown).count(edge => edge <= arrow - left)
+    expect edges(truth).count(edge => edge < line) <= band
+    expect band <= edges(truth).count(edge => edge <= line)
+    expect ((arrow - left) * 160 - line * shown.size).abs() <= 2 * 160
+
+    is_inside = truth[line - 1..=line].all(column => column[2..78].any(seen => seen != :open))
+    expect columns_with(screen, '╎') == if is_inside { [] } else { [arrow] }
+    window.press("]")
   }
 }
