@@ -1,5 +1,5 @@
-// The lab's instruments. They're only ever lent a putt to read, so they can't disturb it. This
-// module knows nothing about the screen.
+// The lab's line and its kept putt. The student's putt is only ever lent to it to read, so it can't
+// disturb that. This module knows nothing about the screen.
 import math
 import ./course { Hole }
 import ./green
@@ -9,7 +9,11 @@ import ./play { Play }
 // A line across the green, in cells from the left edge. It stays between the rails.
 pub type Line = Int where green.rail <= it <= green.width - green.rail
 
-pub type Lab { pub readonly line: Line }
+pub type Lab {
+  pub readonly line: Line,
+  // A second putt, on a green of its own, that only `follow` moves.
+  pub readonly kept: Play? = none,
+}
 
 pub fn Lab.new(hole: Hole) -> Lab { Lab { line: starting_line(hole) } }
 
@@ -25,6 +29,27 @@ fn starting_line(hole: Hole) -> Line {
 
 // The line stops at the rails.
 pub fn Lab.move_line(edit self, cells: Int) { @line = Line.of(@line + cells) else @line }
+
+// Keeps a putt with the same settings, on the tee, in place of any other.
+pub fn Lab.keep(edit self, play: Play) {
+  @kept = Play.new(play.hole, shot: play.shot, closed_slit: play.closed_slit)
+}
+
+pub fn Lab.forget(edit self) { @kept = none }
+
+// Brings the kept putt to a moment. The student's only goes on by one, back by one or back to the
+// tee, so this takes one moment's work at most.
+pub fn Lab.follow(edit self, moment: Int) {
+  require moment >= 0
+
+  edit kept = @kept else return
+  if kept.history.moment > moment { kept.undo_tick() }
+  if kept.history.moment > moment { kept.return_to_tee() }
+  while kept.history.moment < moment {
+    kept.roll()
+    kept.tick()
+  }
+}
 
 // The chance that the ball is to the right of the line.
 pub fn Lab.beyond(self, play: Play) -> Odds {

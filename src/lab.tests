@@ -20,3 +20,15 @@ test "wherever the line is, Beyond is a plain sum over the cells to its right" {
     expect (F64(Lab { line }.beyond(play)) / 10_000.0).is_near(sum, 0.0000501)
   }
 }
+
+test "the kept putt follows to any moment, forward or back, as if it had been played there" {
+  var lab = Lab.new(course.two_slits)
+  lab.keep(through_one_slit())
+  for moment in [88, 87, 86, 86, 90, 0, 1, 0] {
+    lab.follow(moment)
+    var played = Play.new(course.two_slits, shot: Shot { strength: 9, spread: 8 }, closed_slit: 0)
+    played.roll()
+    for _ in 0..moment { played.step() }
+    expect lab.kept?.ball == played.ball and lab.kept?.history == played.history
+  }
+}

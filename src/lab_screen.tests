@@ -86,3 +86,97 @@ test "r and s restart the moment and leave the line, and going to a hole resets 
   window.press("4")
   expect number_after(edit window, "Line at") == 64
 }
+
+// Two slits are kept, and mine has the upper one closed.
+const one_slit_against_two = "4{up.repeat(4)}++ks{putt(88)}"
+
+// Strength 7 is kept, and mine is 9.
+const off_resonance = "6{up}{up}++k{up}{up}{putt(98)}"
+
+// Both putts are the same, and most of what has tunneled is in the cup.
+const in_the_tunnel_cup = "5{up.repeat(4)}k{putt(76)}"
+
+test "one slit against two, with color or without, at 80 by 24 and 80 by 16, until x" {
+  var window = after_keys(one_slit_against_two, each(ColorSupport.true_color, :no_color))
+  for rows in [24, 16, 24] {
+    window.session.resize((80, rows))
+    expect shows(edit window, "The upper slit is closed.") and window.odds() == "10.92%"
+    expect number_after(edit window, "Moment") == 88
+    expect readings(edit window, "Mine") == "10.92% 27.48%"
+    expect readings(edit window, "Kept") == "21.08% 55.24%"
+    for words in ["aim 0°", "strength 9, spread 8", "both slits open"] {
+      expect shows(edit window, words)
+    }
+
+    [opening] = window.openings() else panic("just one slit is open")
+    expect opening.start >= window.plan().size / 2
+  }
+
+  window.press("x")
+  expect not shows(edit window, "Kept") and shows(edit window, "Paused")
+  expect number_after(edit window, "Moment") == 88 and window.odds() == "10.92%"
+}
+
+test "strength 9 against 7, at two lines, and what r and 6 leave" {
+  var window = after_keys(off_resonance)
+  expect readings(edit window, "Mine") == "3.17% 24.79%"
+  expect shows(edit window, "peak  18.46%") and number_after(edit window, "Peak at moment") == 75
+  expect readings(edit window, "Kept") == "44.20% 71.16%"
+  expect shows(edit window, "strength 7, spread 8")
+
+  window.press("]".repeat(29))
+  expect readings(edit window, "Mine") == "3.17% 24.64%"
+  expect readings(edit window, "Kept") == "44.20% 36.13%"
+
+  window.press("r")
+  expect number_after(edit window, "Moment") == 0 and number_after(edit window, "Line at") == 100
+  expect readings(edit window, "Kept") == "0.00% 0.00%"
+
+  window.press("6")
+  expect number_after(edit window, "Line at") == 71 and not shows(edit window, "Kept")
+}
+
+test "a miss collapses my wave, and the kept putt rolls on unmeasured" {
+  var window = after_keys(in_the_tunnel_cup)
+  for name in ["Mine", "Kept"] { expect readings(edit window, name) == "27.22% 34.27%" }
+  Random.below.answer_next(9999)
+  window.press("m")
+  expect shows(edit window, "Strokes 1") and readings(edit window, "Mine") == "0.00% 9.69%"
+  expect readings(edit window, "Kept") == "27.22% 34.27%"
+
+  window.press(".".repeat(10))
+  expect shows(edit window, "Mine   0.97%") and shows(edit window, "Kept  15.86%")
+  expect shows(edit window, "peak  28.04%") and number_after(edit window, "Peak at moment") == 73
+}
+
+test "after a hit both putts stop, and k does nothing, not even open the lab" {
+  var window = after_keys(in_the_tunnel_cup)
+  Random.below.answer_next(0)
+  window.press("m. .")
+  window.session.advance(1s)
+  expect readings(edit window, "Mine") == "100.00% 100.00%"
+  expect readings(edit window, "Kept") == "27.22% 34.27%"
+  expect number_after(edit window, "Moment") == 76
+
+  for _ in 0..2 {
+    before = window.look().runs()
+    window.press("k")
+    expect window.look().runs() == before
+    window.press("l")
+  }
+}
+
+test "k goes back to the tee with my strokes, and replaces the putt that was kept" {
+  var window = after_keys("4k{up}ss\x1b[C{putt(3)}mlk")
+  expect number_after(edit window, "Moment") == 0 and shows(edit window, "Space putt")
+  for words in ["Strokes 1", "aim -2°", "strength 6, spread 6", "lower slit closed"] {
+    expect shows(edit window, words)
+  }
+}
+
+test "a lab that's opened partway shows just what it would have" {
+  play = "{putt(70)}m{".".repeat(10)}"
+  for _ in 0..2 { Random.below.answer_next(9999) }
+  var open = after_keys("5{up.repeat(4)}k+{play}"), closed = after_keys("5{up.repeat(4)}kl+{play}l")
+  expect closed.look().runs() == open.look().runs()
+}

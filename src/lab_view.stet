@@ -1,6 +1,7 @@
 // Draws the open lab, with the green beside it.
 import colors { ColorSupport }
 import extra/tui { Frame, Run, Style }
+import ./course
 import ./lab { Lab }
 import ./odds
 import ./picture
@@ -13,6 +14,7 @@ const least_green_columns = 26
 
 const dim = Style { dim: true }
 const mine_style = Style { color: :yellow }
+const kept_style = Style { color: :cyan }
 
 pub fn draw(edit frame: Frame, play: Play, lab: Lab, support: ColorSupport) {
   lines = numbers(play, lab)
@@ -49,12 +51,28 @@ fn draw_green(edit frame: Frame, columns: Int, play: Play, line: Int, support: C
 
 // Returns one run for each row.
 fn numbers(play: Play, lab: Lab) -> List<Run> {
-  [
+  var lines: List<Run> = [
     Run { text: "Moment {play.history.moment}", style: Style { bold: true } },
     Run { text: "Peak at moment {play.history.peak_moment}" },
     Run { text: table_row("", "In cup", "Beyond"), style: dim },
     Run { text: readings("Mine", play, lab), style: mine_style },
   ]
+
+  if lab.kept is some(kept) {
+    for text in [readings("Kept", kept, lab)] + settings(kept) {
+      lines.push(Run { text, style: kept_style })
+    }
+  }
+
+  lines
+}
+
+fn settings(play: Play) -> List<Text> {
+  shot = play.shot
+  lines: List<Text> = ["aim {shot.aim}°", "strength {shot.strength}, spread {shot.spread}"]
+  if play.hole.slits.is_empty() { return lines }
+  index = play.closed_slit else return lines + ["both slits open"]
+  lines + ["{course.slit_names[index]} slit closed"]
 }
 
 fn readings(name: Str, play: Play, lab: Lab) -> Text {

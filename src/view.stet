@@ -87,6 +87,9 @@ pub fn show(edit app: App, support: ColorSupport, is_painting: Bool) {
   handle_lab_keys(edit app)
   handle_course_keys(edit app)
 
+  // This does nothing unless one of those handlers has changed the moment.
+  app.game.lab.follow(app.game.play.history.moment)
+
   play = app.game.play
   header(play, app.game.index)
   ui.canvas((edit frame) => {
@@ -155,6 +158,13 @@ fn handle_play_keys(edit play: Play) {
 
 fn handle_lab_keys(edit app: App) {
   if ui.is_pressed(:char('l')) { app.is_lab_open = not app.is_lab_open }
+  if app.game.play.phase is not :sunk and ui.is_pressed(:char('k')) {
+    app.game.lab.keep(app.game.play)
+    app.game.play.return_to_tee()
+    app.is_lab_open = true
+  }
+
+  if ui.is_pressed(:char('x')) { app.game.lab.forget() }
   for (key, cells) in [('[', -1), (']', 1)] {
     if ui.is_pressed(:char(key)) {
       app.game.lab.move_line(cells)

@@ -287,7 +287,7 @@ test "at any width, each number on the meter is whole, and is there if there's r
 type Keys = List<u8> where it.size <= 30
 
 test "any keys in any window keep the wave whole" (keys: Keys, columns: u8, rows: u8) {
-  choices = [left, right, up, down] + " .mrs+-149c?\r".char_list().map(char => "{char}")
+  choices = [left, right, up, down] + " .mrs+-149c?\rlkx[]".char_list().map(char => "{char}")
   var student = Student.new()
   student.session.resize((columns, rows / 4))
   for key in keys {
@@ -307,25 +307,29 @@ table Key | sent: Str {
   plus    | "+"
   one     | "1"
   four    | "4"
-  unused  | "x"
+  k       | "k"
+  x       | "x"
+  l       | "l"
+  bracket | "["
+  unused  | "z"
 }
 
 // When a key comes: before the next tick, just as that falls due, or once it has been painted.
 type Timing = early | with_tick | after_tick
 type Presses = List<(Key, Timing)> where it.size <= 10
 
-// What README.md says that a key does.
+// What README.md says that a key does, apart from the lab.
 fn Game.press(edit self, key: Key) {
   match key {
     :space => if @play.phase is :rolling { @play.pause() } else { @play.roll() }
     :dot => @play.step()
     :lucky_m | :other_m => @play.measure()
-    :r => @play.return_to_tee()
+    :r | :k => @play.return_to_tee()
     :s => @play.switch_slit()
     :plus => @play.adjust(:wider)
     :one => @go_to(0)
     :four => @go_to(3)
-    :unused => {}
+    :x | :l | :bracket | :unused => {}
   }
 }
 
@@ -358,5 +362,30 @@ test "a key acts on the wave that was last painted, whenever it comes" (presses:
     expect screen.contains("{play.hole.name}  Par {play.hole.par}  Strokes {play.strokes} ")
     expect screen.contains("Paused") == (play.phase is :paused)
     expect screen.contains("You measured at") == (play.measured is not none)
+  }
+}
+
+test "whatever I do to mine, and whenever, the kept putt is that putt played to my moment" (
+  presses: Presses,
+) {
+  var student = Student.new()
+  student.press("4+ks ")
+  var unplayed: Play? = Play.new(course.two_slits, shot: shot.Shot { spread: 7 })
+  for (key, timing) in presses {
+    if timing is not :early { student.session.advance(tick) }
+    if timing is :after_tick { _ = student.look() }
+    student.press(key.sent)
+
+    mine = student.app.game.play
+    if key is :k { unplayed = copy mine }
+    if key is :x | :one | :four { unplayed = none }
+    var expected = copy unplayed
+    if edit expected is some(putt) {
+      putt.roll()
+      for _ in 0..mine.history.moment { putt.step() }
+    }
+
+    kept = student.app.game.lab.kept
+    expect kept?.ball == expected?.ball and kept?.history == expected?.history
   }
 }

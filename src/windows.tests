@@ -40,10 +40,10 @@ pub fn Window.odds(edit self) -> Text {
 }
 
 // What stands at one place on the green. The cup, the slopes and the aiming dots count as open.
-type Seen = open | barrier | wall
+pub type Seen = open | barrier | wall
 
 // A list of rows.
-type Plan = List<List<Seen>>
+pub type Plan = List<List<Seen>>
 
 fn color_of(pixel: Pixel) -> tui.Color { palette.stacked(pixel, pixel, :true_color).style.color }
 
@@ -67,7 +67,7 @@ fn halves(character: Char, run: Run) -> (Seen, Seen) {
 }
 
 // Reads the picture from rail to rail, as two rows for each row of characters.
-fn Window.plan(edit self) -> Plan {
+pub fn Window.plan(edit self) -> Plan {
   frame = @look()
   var screen = Plan()
   for runs in frame.runs()[1..frame.rows - 4] {
