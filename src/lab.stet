@@ -55,3 +55,20 @@ pub fn Lab.follow(edit self, moment: Int) {
 pub fn Lab.beyond(self, play: Play) -> Odds {
   odds.nearest(math.sum_of(play.ball.rows_from(@line), probability => probability))
 }
+
+// The probability to the right of the line, in equally deep strips from top to bottom. A row of
+// cells that lies in several strips is shared out among them.
+pub fn Lab.profile(self, play: Play, strips: Int) -> List<F64> {
+  rows = play.ball.rows_from(@line)
+  List.filled_by(strips, strip => {
+    var sum = 0.0
+    for row, probability in rows {
+      // In these units a row is `strips` deep, and a strip is `green.depth` deep.
+      top = max(row * strips, strip * green.depth)
+      bottom = min((row + 1) * strips, (strip + 1) * green.depth)
+      if top < bottom { sum += probability * F64(bottom - top) / F64(strips) }
+    }
+
+    sum
+  })
+}

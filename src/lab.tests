@@ -32,3 +32,19 @@ test "the kept putt follows to any moment, forward or back, as if it had been pl
     expect lab.kept?.ball == played.ball and lab.kept?.history == played.history
   }
 }
+
+test "any number of strips are equally deep, and add up to Beyond" {
+  (play, lab) = (through_one_slit(), Lab { line: each(2, 64, 100) })
+  rows = play.ball.rows_from(lab.line)
+  for strips in 1..=100 {
+    // The plain way: cut each row into slivers, and deal 80 of them to each strip.
+    slivers = rows.flat_map(probability => List.filled(strips, probability / F64(strips)))
+    profile = lab.profile(play, strips)
+    expect profile.size == strips
+    for at, probability in profile {
+      expect probability.is_near(math.sum_of(slivers[80 * at..80 * at + 80], it => it), 1e-12)
+    }
+
+    expect odds.nearest(math.sum_of(profile, it => it)) == lab.beyond(play)
+  }
+}

@@ -180,3 +180,57 @@ test "a lab that's opened partway shows just what it would have" {
   var open = after_keys("5{up.repeat(4)}k+{play}"), closed = after_keys("5{up.repeat(4)}kl+{play}l")
   expect closed.look().runs() == open.look().runs()
 }
+
+// Returns the length of each of a putt's bars, from the top, in eighths of a character.
+fn bars(edit window: Window, name: Str) -> List<Int> {
+  rows = window.look().text().lines()
+  heading = rows.find_where(row => row.contains("▼")) else panic("there's no arrow")
+  axis = rows[heading].cut_text(name).0.char_count() - 1
+  blocks = "▏▎▍▌▋▊▉█".char_list()
+  var lengths = List<Int>()
+  for row in rows[heading + 1..] {
+    characters = row.char_list()
+    if characters[axis] != '│' { break }
+    var length = 0
+    for character in characters[axis + 1..] { length += 1 + (blocks.find(character) else break) }
+    lengths.push(length)
+  }
+
+  lengths
+}
+
+fn count_humps(take lengths: List<Int>) -> Int {
+  lengths.dedup()
+  padded = [0] + lengths + [0]
+  List
+    .filled_by(lengths.size, at => at)
+    .count(at => padded[at + 1] > max(padded[at], padded[at + 2]))
+}
+
+test "two slits' profile has three humps, and one slit's has one, with color or without" {
+  var window = after_keys(one_slit_against_two, each(ColorSupport.true_color, :no_color))
+  (mine, kept) = (bars(edit window, "Mine"), bars(edit window, "Kept"))
+  expect mine.size == 16 and kept.size == 16 and window.plan().size == 2 * 16
+  expect count_humps(kept) == 3 and kept[8] == kept.max()
+  expect count_humps(mine) == 1 and (mine.find(mine.max() else 0) else 0) > 8
+  expect kept[8] > 2 * mine[8] and kept[7] > 2 * mine[7]
+  expect kept[9] < min(kept[8], kept[10]) and mine[9] > kept[9]  // This is its dark band.
+}
+
+test "read by their labeled scale, each putt's bars add up to its Beyond" {
+  var window = after_keys(one_slit_against_two)
+  expect shows(edit window, "└───10%└───10%")
+  for (name, beyond) in [("Mine", 2748), ("Kept", 5524)] {
+    // Six characters are 10%, and each of the 16 bars is rounded to an eighth of one.
+    expect (bars(edit window, name).sum() * 1000 - beyond * 48).abs() <= 8 * 1000
+  }
+}
+
+test "in any window the bars are level with the green's rows" {
+  var window = after_keys(one_slit_against_two, :no_color)
+  window.session.resize(each((80, 16), (80, 24), (80, 60), (200, 20), (240, 70)))
+  rows = window.look().text().lines()
+  for row in rows[1..rows.size - 4] {
+    expect row.trim_start().starts_with("█") == row.contains("│")
+  }
+}

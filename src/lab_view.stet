@@ -1,13 +1,15 @@
 // Draws the open lab, with the green beside it.
 import colors { ColorSupport }
 import extra/tui { Frame, Run, Style }
+import ./charts { Series }
 import ./course
 import ./lab { Lab }
 import ./odds
 import ./picture
 import ./play { Play }
 
-const panel_columns = 20
+const least_panel_columns = 20
+const least_profile_columns = 14
 
 // The green keeps at least this many columns, or else there's no room for the lab.
 const least_green_columns = 26
@@ -16,27 +18,64 @@ const dim = Style { dim: true }
 const mine_style = Style { color: :yellow }
 const kept_style = Style { color: :cyan }
 
+// How wide each part is. From the left they're the green, the profiles and a panel of numbers, with
+// a blank column between them.
+data Layout { green: Int, profiles: Int?, panel: Int }
+
+fn Layout.fitting(frame: Frame, lines: [Run]) -> Layout {
+  // A long count of moments widens the panel, so that it isn't cut short.
+  longest = lines.map(line => line.text.char_count()).max() else 0
+  panel = max(max(least_panel_columns, frame.columns / 5), longest)
+  profiles = max(least_profile_columns, frame.columns / 6)
+  rest = frame.columns - panel - 1
+  narrower = rest - profiles - 1
+  if narrower < 32 or frame.rows < 9 { return Layout { green: rest, profiles: none, panel } }
+  Layout { green: narrower, profiles, panel }
+}
+
 pub fn draw(edit frame: Frame, play: Play, lab: Lab, support: ColorSupport) {
   lines = numbers(play, lab)
-
-  // A long count of moments widens the panel, so that it isn't cut short.
-  panel_width = max(panel_columns, lines.map(line => line.text.char_count()).max() else 0)
-  panel_left = frame.columns - panel_width
-  green_columns = panel_left - 1
-  if green_columns < least_green_columns {
-    var area = Frame.new((frame.columns, max(frame.rows - 1, 0)))
-    picture.draw(edit area, play, support)
-    frame.put_frame(0, 1, area)
+  layout = Layout.fitting(frame, lines)
+  if layout.green < least_green_columns {
     frame.put(0, 0, "No room for the lab", dim)
+    draw_part(edit frame, (0, 1), (frame.columns, max(frame.rows - 1, 0)), (edit part) => {
+      picture.draw(edit part, play, support)
+    })
+
     return
   }
 
-  draw_green(edit frame, green_columns, play, lab.line, support)
+  var all: List<Series> = [Series { name: "Mine", style: mine_style, play }]
+  if lab.kept is some(kept) {
+    all.push(Series { name: "Kept", style: kept_style, play: kept })
+  }
+
+  place = draw_green(edit frame, layout.green, play, lab.line, support)
+  if layout.profiles is some(columns) {
+    draw_part(edit frame, (layout.green + 1, place.top), (columns, place.rows + 2), (edit part) => {
+      charts.draw_profiles(edit part, all, lab)
+    })
+  }
+
+  panel_left = frame.columns - layout.panel
   for row, line in lines { frame.put(panel_left, row, line.text, line.style) }
 }
 
-// Draws the green at the left of the frame, and leaves a row above it and one below for labels.
-fn draw_green(edit frame: Frame, columns: Int, play: Play, line: Int, support: ColorSupport) {
+fn draw_part(edit frame: Frame, corner: (Int, Int), size: (Int, Int), paint: fn(edit Frame)) {
+  var part = Frame.new(size)
+  paint(edit part)
+  frame.put_frame(corner.0, corner.1, part)
+}
+
+// Draws the green at the left of the frame, and leaves a row above it and one below for labels. The
+// row above is the `top` of the place that it returns.
+fn draw_green(
+  edit frame: Frame,
+  columns: Int,
+  play: Play,
+  line: Int,
+  support: ColorSupport,
+) -> picture.Place {
   var area = Frame.new((columns, max(frame.rows - 2, 0)))
   picture.draw(edit area, play, support, line)
   frame.put_frame(0, 1, area)
@@ -47,6 +86,7 @@ fn draw_green(edit frame: Frame, columns: Int, play: Play, line: Int, support: C
   label_left = if arrow + 2 + label.size <= columns { arrow + 2 } else { arrow - 1 - label.size }
   frame.put(arrow, place.top, "▼", Style { bold: true })
   frame.put(label_left, place.top, label, Style {})
+  place
 }
 
 // Returns one run for each row.

@@ -24,10 +24,10 @@ pub fn show(chance: Odds, peak: Odds) {
 }
 
 // Certainty fills all the columns.
-fn bar(chance: Odds, columns: Size) -> Text {
-  length = chance * columns * 8 / odds.certain
-  "█".repeat(length / 8) + eighths[length % 8]
-}
+fn bar(chance: Odds, columns: Size) -> Text { bar_of(chance * columns * 8 / odds.certain) }
+
+// `length` is in eighths of a column.
+pub fn bar_of(length: Int) -> Text { "█".repeat(length / 8) + eighths[length % 8] }
 
 test bar {
   0, 4      => ""

@@ -414,7 +414,8 @@ test "wherever the line is, it's marked on its true side of each wall and barrie
     band = edges(shown).count(edge => edge <= arrow - left)
     expect edges(truth).count(edge => edge < line) <= band
     expect band <= edges(truth).count(edge => edge <= line)
-    expect ((arrow - left) * 160 - line * shown.size).abs() <= 2 * 160
+    arrow_tip = F64(arrow - left) + 0.5
+    expect arrow_tip.is_near(F64(line * shown.size) / 160.0, 2.0)
 
     is_inside = truth[line - 1..=line].all(column => column[2..78].any(seen => seen != :open))
     expect columns_with(screen, '╎') == if is_inside { [] } else { [arrow] }
