@@ -1,13 +1,18 @@
 // The lab's charts. Each putt has its own, under its name, and they share a scale.
 import extra/tui { Frame, Style }
+import ./history { History }
+import ./lab { Lab }
 import ./meter
 import ./odds { Odds }
 import ./play { Play }
-import ./lab { Lab }
 
 pub data Series { name: Str, style: Style, play: read Play }
 
 const dim = Style { dim: true }
+const miss_style = Style { color: :red, bold: true }
+
+const rising_blocks = [" ", "▁", "▂", "▃", "▄", "▅", "▆", "▇", "█"]
+const tallest_graph = 12
 
 const scales: List<Odds> = [
   10, 20, 50, 100, 200, 300, 500, 750, 1000, 1500, 2000, 3000, 5000, 7500, 10_000,
@@ -45,6 +50,59 @@ pub fn draw_profiles(edit frame: Frame, all: [Series], lab: Lab) {
     label = scale_label(scale)
     frame.put(axis, strips + 1, "└{"─".repeat(room - label.size)}{label}", dim)
   }
+}
+
+// Draws the meter's graphs, one above the other. Each has a title and an axis, and the moments that
+// they cover are written under the first.
+pub fn draw_graphs(edit frame: Frame, all: [Series]) {
+  width = min(frame.columns, history.span)
+  height = min((frame.rows - 1) / all.size - 2, tallest_graph)
+  graphs = all.map(series => series.play.history.in_columns(width))
+  scale = scale_for(F64(graphs.flat_map(graph => graph.map(column => column.chance)).max() else 0))
+  var top = 0
+  for at, series in all {
+    frame.put(0, top, "{series.name} in cup, 0-{scale_label(scale)}", series.style)
+    axis = top + height + 1
+    for x, column in graphs[at] {
+      length = eighths(F64(column.chance), scale, height)
+      for level in 0..height {
+        block = rising_blocks[(length - 8 * level).clamp(0, 8)]
+        frame.put(x, axis - 1 - level, block, series.style)
+      }
+
+      frame.put(x, axis, axis_mark(column.misses), if column.misses > 0 { miss_style } else { dim })
+    }
+
+    top = axis + 1
+    if at == 0 {
+      label_moments(edit frame, top, width, series.play.history)
+      top += 1
+    }
+  }
+}
+
+table axis_mark(misses: Int) -> Text {
+  0     => "─"
+  1     => "x"
+  2..=9 => "{misses}"
+  else  => "+"
+}
+
+// Writes the first and last moments at the ends of a row, and the latest miss between them. What
+// doesn't fit is left out whole.
+fn label_moments(edit frame: Frame, row: Int, width: Int, past: History) {
+  start = past.first_moment()
+  (first, last) = ("{start}", "{start + history.span - 1}")
+  room = width - first.size - last.size
+  if room < 1 { return }
+  frame.put(0, row, first, dim)
+  frame.put(width - last.size, row, last, dim)
+
+  missed = past.readings.find_last_where(reading => reading.misses > 0)
+  middle: Text = if missed is some(at) { "miss at {start + at}" } else { "moments" }
+  if room < middle.size + 2 { return }
+  style = if missed is none { dim } else { miss_style }
+  frame.put(first.size + (room - middle.size) / 2, row, middle, style)
 }
 
 test scale_label {

@@ -42,6 +42,21 @@ pub fn History.add_miss(edit self) {
   @readings[@readings.size - 1].misses += 1
 }
 
+// Shares out the latest `span` moments among a graph's columns, and returns each one's highest
+// reading and all its misses. A young putt leaves the later columns empty.
+pub fn History.in_columns(self, count: Int) -> List<Reading> {
+  require 1 <= count <= span
+
+  var columns = List.filled(count, Reading { chance: 0 })
+  for at, reading in @readings {
+    edit column = columns[at * count / span]
+    column.chance = max(column.chance, reading.chance)
+    column.misses += reading.misses
+  }
+
+  columns
+}
+
 test "the peak's moment is the earliest that read it" {
   var history = History.new()
   for chance in [0, 7, 9, 9, 3, 9] { history.add_moment(chance) }
@@ -58,4 +73,19 @@ test "it remembers the latest 200 moments with their misses, and an older peak" 
   expect history.first_moment() == 51 and history.readings.size == 200
   expect history.readings[..2] == [Reading { chance: 949, misses: 1 }, Reading { chance: 948 }]
   expect (history.peak, history.peak_moment) == (999, 1)
+}
+
+test "a column shows the highest of its moments, and no spike or miss is lost at any width" {
+  spike = each(1, 9, 10, 76, 199)
+  var history = History.new()
+  for moment in 1..200 {
+    history.add_moment(if moment == spike { 500 } else { 7 })
+    if moment == spike { history.add_miss() }
+  }
+
+  marked = Reading { chance: 500, misses: 1 }
+  expect history.in_columns(20).find(marked) == spike / 10
+  for count in 1..=200 {
+    expect history.in_columns(count).count(it => it == marked) == 1
+  }
 }

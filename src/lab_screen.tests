@@ -230,7 +230,78 @@ test "in any window the bars are level with the green's rows" {
   var window = after_keys(one_slit_against_two, :no_color)
   window.session.resize(each((80, 16), (80, 24), (80, 60), (200, 20), (240, 70)))
   rows = window.look().text().lines()
-  for row in rows[1..rows.size - 4] {
-    expect row.trim_start().starts_with("█") == row.contains("│")
+  beside = rows[1..rows.size - 4]
+  left_rail = beside.filter_map(row => row.char_list().find('█')).min()
+  for row in beside {
+    expect (row.char_list().find('█') == left_rail) == row.contains("│")
   }
+}
+
+// A graph as it's drawn: its label for the scale, each column's height in eighths, and its axis.
+data Graph { scale: Text, heights: List<Int>, axis: Text }
+
+// The window has to be 80 columns wide.
+fn graph(edit window: Window, name: Str) -> Graph {
+  rows = window.look().text().lines().map(line => line.pad_end(80).char_list())
+  panel = rows.map(row => row[60..].map(character => "{character}").join(""))
+  title = panel.find_where(row => row.starts_with("{name} in cup, ")) else panic("it has no graph")
+  scale = panel[title].words().last() else panic("it has no scale")
+  blocks = "▁▂▃▄▅▆▇█".char_list()
+  var heights = List.filled(20, 0)
+  for row in panel[title + 1..] {
+    if row.contains("─") { return Graph { scale, heights, axis: row } }
+    for x, character in row.char_list() { heights[x] += 1 + (blocks.find(character) else -1) }
+  }
+
+  panic("it has no axis")
+}
+
+test "strength 7's graph rises over twice as high as 9's, on one scale, until r restarts them" {
+  var window = after_keys(off_resonance, each(ColorSupport.true_color, :no_color))
+  (mine, kept) = (graph(edit window, "Mine"), graph(edit window, "Kept"))
+  expect mine.scale == "0-50%" and kept.scale == "0-50%" and shows(edit window, "moments")
+
+  // Three rows are 50%, so these are 18.46% at moment 75 and 44.20% at 98.
+  expect mine.heights.max() == 9 and mine.heights[7] == 9
+  expect kept.heights.max() == 21 and kept.heights[9] == 21
+  expect kept.heights[10..].sum() == 0
+
+  window.press("r")
+  for name in ["Mine", "Kept"] { expect graph(edit window, name).heights.sum() == 0 }
+}
+
+test "my graph marks each miss, and they move left once it holds 200 moments" {
+  var window = after_keys(in_the_tunnel_cup)
+  for _ in 0..3 { Random.below.answer_next(9999) }
+  window.press("m{".".repeat(10)}")
+  expect graph(edit window, "Mine").axis == "───────x────────────"
+  expect graph(edit window, "Kept").axis == "────────────────────"
+  expect shows(edit window, "0   miss at 76   199")
+
+  window.press("m.m")
+  expect graph(edit window, "Mine").axis == "───────x2───────────"
+  window.press(".".repeat(188))
+  expect graph(edit window, "Mine").axis == "x2──────────────────"
+  window.press(".")
+  expect graph(edit window, "Mine").axis == "xx──────────────────"
+  expect shows(edit window, "77  miss at 87   276")
+}
+
+test "the graphs give way first, then the profiles, and from 80 by 16 up never the numbers" {
+  var window = after_keys("4\x1b[Cks{putt(1)}", :no_color)
+  numbers = ["Moment 1", "Peak at moment 0", "Line at 64", "aim -2°", "both slits open"]
+  var seen = Set<(Bool, Bool, Bool)>()
+  for rows in 5..=26 {
+    for columns in 40..=84 by 4 {
+      window.session.resize((columns, rows))
+      screen = window.look().text()
+      has_graphs = screen.contains("Mine in cup") and screen.contains("Kept in cup")
+      has_numbers = numbers.all(words => screen.contains(words))
+      seen.add((has_graphs, screen.contains("└"), has_numbers))
+      if columns >= 80 and rows >= 16 { expect has_numbers }
+      if columns >= 80 and rows >= 24 { expect has_graphs }
+    }
+  }
+
+  expect seen == Set.of(List.filled_by(4, gone => (gone < 1, gone < 2, gone < 3)))
 }

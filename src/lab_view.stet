@@ -10,6 +10,7 @@ import ./play { Play }
 
 const least_panel_columns = 20
 const least_profile_columns = 14
+const most_number_rows = 8
 
 // The green keeps at least this many columns, or else there's no room for the lab.
 const least_green_columns = 26
@@ -19,8 +20,8 @@ const mine_style = Style { color: :yellow }
 const kept_style = Style { color: :cyan }
 
 // How wide each part is. From the left they're the green, the profiles and a panel of numbers, with
-// a blank column between them.
-data Layout { green: Int, profiles: Int?, panel: Int }
+// a blank column between them. The graphs go under the numbers.
+data Layout { green: Int, profiles: Int?, panel: Int, has_graphs: Bool = false }
 
 fn Layout.fitting(frame: Frame, lines: [Run]) -> Layout {
   // A long count of moments widens the panel, so that it isn't cut short.
@@ -30,7 +31,10 @@ fn Layout.fitting(frame: Frame, lines: [Run]) -> Layout {
   rest = frame.columns - panel - 1
   narrower = rest - profiles - 1
   if narrower < 32 or frame.rows < 9 { return Layout { green: rest, profiles: none, panel } }
-  Layout { green: narrower, profiles, panel }
+
+  // Two graphs that are two rows tall take nine rows with their labels.
+  has_graphs = narrower >= 38 and frame.rows >= most_number_rows + 9
+  Layout { green: narrower, profiles, panel, has_graphs }
 }
 
 pub fn draw(edit frame: Frame, play: Play, lab: Lab, support: ColorSupport) {
@@ -59,6 +63,12 @@ pub fn draw(edit frame: Frame, play: Play, lab: Lab, support: ColorSupport) {
 
   panel_left = frame.columns - layout.panel
   for row, line in lines { frame.put(panel_left, row, line.text, line.style) }
+  if layout.has_graphs {
+    top = min(lines.size + 1, most_number_rows)
+    draw_part(edit frame, (panel_left, top), (layout.panel, frame.rows - top), (edit part) => {
+      charts.draw_graphs(edit part, all)
+    })
+  }
 }
 
 fn draw_part(edit frame: Frame, corner: (Int, Int), size: (Int, Int), paint: fn(edit Frame)) {
