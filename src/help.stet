@@ -18,6 +18,9 @@ const keys = [
   ("m", "measure, at the odds on the meter"),
   ("r", "go back to the tee"),
   ("s", "close one slit, then the other, then neither"),
+  ("l", "open or close the lab, which reads out numbers for a putt"),
+  ("k x", "keep this putt to compare with the next, or forget it"),
+  ("[ ]", "move the lab's dashed line. Beyond is what's to its right"),
   ("1-9", "go to a hole"),
   ("c", "show the scorecard"),
   ("q", "quit"),

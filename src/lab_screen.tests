@@ -305,3 +305,19 @@ test "the graphs give way first, then the profiles, and from 80 by 16 up never t
 
   expect seen == Set.of(List.filled_by(4, gone => (gone < 1, gone < 2, gone < 3)))
 }
+
+test "the hints and the help give the lab's keys" {
+  var window = after_keys(each("1", "4", "4 ", "4  "))
+  window.session.resize((80, each(16, 24)))
+  for words in ["l lab", "1-9 hole", "? help", "q quit"] { expect shows(edit window, words) }
+  window.press("l")
+  expect shows(edit window, "k keep  x forget  [] line")
+
+  window.session.resize((80, 24))
+  window.press("?")
+  for words in ["l      open", "k x    keep", "[ ]    move", "The ball is a wave", "Esc close"] {
+    expect shows(edit window, words)
+  }
+
+  expect not shows(edit window, "…")
+}

@@ -3,6 +3,7 @@ import colors { ColorSupport }
 import extra/tui { Frame, Run, Style }
 import ./charts { Series }
 import ./course
+import ./hints
 import ./lab { Lab }
 import ./odds
 import ./picture
@@ -96,6 +97,10 @@ fn draw_green(
   label_left = if arrow + 2 + label.size <= columns { arrow + 2 } else { arrow - 1 - label.size }
   frame.put(arrow, place.top, "▼", Style { bold: true })
   frame.put(label_left, place.top, label, Style {})
+
+  keep_hint: List<Text> = if play.phase is :sunk { [] } else { ["k keep"] }
+  keys = hints.runs(keep_hint + ["x forget", "[] line"], columns)
+  frame.put_row(0, place.top + place.rows + 1, keys)
   place
 }
 

@@ -5,6 +5,7 @@ import extra/tui { Run, Style }
 import ./course
 import ./game { Game }
 import ./help
+import ./hints
 import ./lab_view
 import ./meter
 import ./odds
@@ -103,7 +104,7 @@ pub fn show(edit app: App, support: ColorSupport, is_painting: Bool) {
   meter.show(play.chance(), play.history.peak)
   ui.column(height: :fixed(2), () => commentary(play))
   slit_hint: List<Text> = if play.can_switch_slit() { ["s slits"] } else { [] }
-  key_hints(hints(play.phase) + slit_hint + ["1-9 hole", "? help", "q quit"])
+  key_hints(phase_hints(play.phase) + slit_hint + ["l lab", "1-9 hole", "? help", "q quit"])
   show_sheet(edit app)
 }
 
@@ -248,7 +249,7 @@ fn commentary(play: Play) {
 }
 
 // Each hint is a key and what it does.
-table hints(phase: Phase) -> List<Text> {
+table phase_hints(phase: Phase) -> List<Text> {
   :aiming  => ["←→ aim", "↑↓ strength", "-+ spread", "Space putt"]
   :rolling => ["m measure", "Space pause", ". step", "r re-tee"]
   :paused  => ["m measure", "Space resume", ". step", "r re-tee"]
@@ -256,12 +257,5 @@ table hints(phase: Phase) -> List<Text> {
 }
 
 fn key_hints(shown: [Text]) {
-  var runs = List<Run>()
-  for hint in shown {
-    (key, some(action)) = hint.cut(' ') else panic("a hint has a key and an action")
-    runs.push(Run { text: key, style: Style { color: :cyan, bold: true } })
-    runs.push(Run { text: " {action}  " })
-  }
-
-  ui.styled_text(runs, wraps: false)
+  ui.canvas(height: :fit, (edit frame) => frame.put_row(0, 0, hints.runs(shown, frame.columns)))
 }
