@@ -321,3 +321,26 @@ test "the hints and the help give the lab's keys" {
 
   expect not shows(edit window, "…")
 }
+
+// Returns each stretch of characters that a number can be made of, if it has a digit.
+fn numbers_in(text: Str) -> List<Text> {
+  spaced = text.char_list().map(it => if it.is_digit() or it is '.' | '%' { "{it}" } else { " " })
+  spaced.join("").words().filter(word => word.bytes.any(byte => byte.is_digit())).map(it => "{it}")
+}
+
+test "at any width, no number on the screen is cut short" {
+  var window = Window.new((80, 24), :true_color)
+  window.press("5{"\x1b[C".repeat(7)}{up.repeat(4)}k{putt(76)}")
+  for _ in 0..123 { Random.below.answer_next(9999) }
+  window.press("{"m".repeat(122)}.m{each("", "l", "lc")}")
+  whole = Set.of(numbers_in(window.look().text()))
+  for columns in 1..80 {
+    window.session.resize((columns, 24))
+    screen = window.look().text()
+
+    // The profiles' scale depends on how deep their strips are.
+    for line in screen.lines() {
+      expect whole.has_all(Set.of(numbers_in(line.cut_text("└").0)))
+    }
+  }
+}

@@ -3,6 +3,7 @@ import extra/term_ui as ui
 import extra/tui { Style }
 import ./course
 import ./game { Game }
+import ./labels
 
 pub fn verdict(strokes: Int, par: Int) -> Text {
   if strokes == 1 { return "a hole in one" }
@@ -26,18 +27,18 @@ fn line(name: Str, par: Str, strokes: Str, remark: Str) -> Text {
 
 // The total counts only the holes that are finished.
 pub fn show(game: Game) {
-  ui.label(line("Hole", "Par", "Strokes", ""), style: Style { dim: true })
+  labels.show(line("Hole", "Par", "Strokes", ""), style: Style { dim: true })
   var finished = 0, par = 0, strokes = 0
   for index, hole in course.holes {
     name = "{index + 1}. {hole.name}"
     score = game.score(index)
     if score.best is some(best) {
-      ui.label(line(name, "{hole.par}", "{best}", verdict(best, hole.par)))
+      labels.show(line(name, "{hole.par}", "{best}", verdict(best, hole.par)))
       finished += 1
       par += hole.par
       strokes += best
     } else {
-      ui.label(
+      labels.show(
         line(name, "{hole.par}", "-", if score.spent > 0 { "{score.spent} so far" } else { "" })
       )
     }
@@ -45,7 +46,7 @@ pub fn show(game: Game) {
 
   ui.separator()
   name: Text = if finished == course.holes.size { "Round complete!" } else { "{finished} finished" }
-  ui.label(line(name, "{par}", "{strokes}", against_par(strokes - par)), style: Style {
+  labels.show(line(name, "{par}", "{strokes}", against_par(strokes - par)), style: Style {
     bold: true,
   })
 }

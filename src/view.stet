@@ -7,6 +7,7 @@ import ./game { Game }
 import ./help
 import ./hints
 import ./lab_view
+import ./labels
 import ./meter
 import ./odds
 import ./picture
@@ -220,12 +221,19 @@ fn show_sheet(edit app: App) {
 }
 
 fn header(play: Play, index: Int) {
-  ui.row(gap: 2, () => {
-    ui.label("{index + 1}. {play.hole.name}", style: bold)
-    ui.label("Par {play.hole.par}  Strokes {play.strokes}")
-    if play.phase is :paused { ui.label(" Paused ", style: Style { reverse: true }) }
+  labels.show_runs(columns => {
+    var left: List<Run> = [
+      Run { text: "{index + 1}. {play.hole.name}", style: bold },
+      Run { text: "  Par {play.hole.par}  Strokes {play.strokes}  " },
+    ]
+
+    if play.phase is :paused {
+      left.append([Run { text: " Paused ", style: Style { reverse: true } }, Run { text: "  " }])
+    }
+
     settings = "Aim {play.shot.aim}°  Strength {play.shot.strength}  Spread {play.shot.spread}"
-    ui.label(settings, style: Style { dim: play.phase is not :aiming }, align: :right, width: :fill)
+    gap = " ".repeat(max(columns - labels.width(left) - settings.char_count(), 0))
+    left + [Run { text: gap + settings, style: Style { dim: play.phase is not :aiming } }]
   })
 }
 
@@ -239,12 +247,12 @@ fn commentary(play: Play) {
 
   outcome = "You measured at {odds.percent(measured.chance)}.{slit}"
   if measured.is_hit {
-    ui.label("In the hole! {outcome}", style: Style { color: :green, bold: true })
+    labels.show("In the hole! {outcome}", style: Style { color: :green, bold: true })
     strokes = play.strokes.with_noun("stroke", "strokes")
-    ui.label("That's {scorecard.verdict(play.strokes, play.hole.par)}, with {strokes}.")
+    labels.show("That's {scorecard.verdict(play.strokes, play.hole.par)}, with {strokes}.")
   } else {
-    ui.label("Miss. {outcome}", style: Style { color: :red, bold: true })
-    ui.label("That emptied the cup and scaled the rest of the wave back up to 100%.")
+    labels.show("Miss. {outcome}", style: Style { color: :red, bold: true })
+    labels.show("That emptied the cup and scaled the rest of the wave back up to 100%.")
   }
 }
 
@@ -256,6 +264,4 @@ table phase_hints(phase: Phase) -> List<Text> {
   :sunk    => ["Enter go on", "c scorecard"]
 }
 
-fn key_hints(shown: [Text]) {
-  ui.canvas(height: :fit, (edit frame) => frame.put_row(0, 0, hints.runs(shown, frame.columns)))
-}
+fn key_hints(shown: [Text]) { labels.show_runs(columns => hints.runs(shown, columns)) }
