@@ -56,6 +56,7 @@ pub fn Game.go_to(edit self, index: HoleIndex) {
   // Every hole starts on its own tee, with the usual settings and its slits open.
   claim identical(@play.hole, course.holes[index]) and @play.phase is :aiming
   claim @play.shot == Shot {} and @play.closed_slit is none
+  claim @lab.kept is none
 
   @card[@index] = @score(@index)
   @index = index

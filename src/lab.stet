@@ -14,6 +14,27 @@ pub type Lab {
   // A second putt, on a green of its own, that only `follow` moves.
   pub readonly kept: Play? = none,
 }
+  claim if @kept is some(putt) { putt.measured is none }
+
+// The kept putt has the very wave and green of any putt with its settings that's been played to the
+// same moment without measuring, however either got there. So it reads the same.
+pub proof fn kept_is_as_played(lab: Lab, played: Play) {
+  claim if lab.kept is some(kept)
+      and kept.has_settings_of(played)
+      and kept.history.moment == played.history.moment
+      and played.measured is none {
+    identical(kept.ball, played.ball) and identical(kept.lawn.value, played.lawn.value)
+  }
+}
+
+// Whether both keep a putt with the same settings, or neither keeps one.
+pub spec fn Lab.keeps_same_putt_as(self, other: Lab) -> Bool {
+  if @kept is some(putt) {
+    other.kept is some(earlier) and putt.has_settings_of(earlier)
+  } else {
+    other.kept is none
+  }
+}
 
 pub fn Lab.new(hole: Hole) -> Lab { Lab { line: starting_line(hole) } }
 
@@ -32,6 +53,8 @@ pub fn Lab.move_line(edit self, cells: Int) { @line = Line.of(@line + cells) els
 
 // Keeps a putt with the same settings, on the tee, in place of any other.
 pub fn Lab.keep(edit self, play: Play) {
+  claim @kept is some(putt) and putt.has_settings_of(play)
+
   @kept = Play.new(play.hole, shot: play.shot, closed_slit: play.closed_slit)
 }
 
@@ -41,6 +64,9 @@ pub fn Lab.forget(edit self) { @kept = none }
 // tee, so this takes one moment's work at most.
 pub fn Lab.follow(edit self, moment: Int) {
   require moment >= 0
+
+  claim @line == old @line and @keeps_same_putt_as(old self)
+  claim if @kept is some(putt) { putt.history.moment == moment }
 
   edit kept = @kept else return
   if kept.history.moment > moment { kept.undo_tick() }

@@ -39,6 +39,9 @@ fn Layout.fitting(frame: Frame, lines: [Run]) -> Layout {
 }
 
 pub fn draw(edit frame: Frame, play: Play, lab: Lab, support: ColorSupport) {
+  // The green shows only my putt.
+  claim every picture.draw(_, drawn, _, _) returned _ { identical(drawn, play) }
+
   lines = numbers(play, lab)
   layout = Layout.fitting(frame, lines)
   if layout.green < least_green_columns {

@@ -26,6 +26,7 @@ fn whole_words(take runs: List<Run>, columns: Int) -> List<Run> {
 
 test "a row is cut between its words" {
   runs: List<Run> = [Run { text: "Miss." }, Run { text: " at 27.22%" }]
-  cuts = [15, 14, 9, 8, 5].map(columns => whole_words(runs, columns).map(run => run.text).join(""))
+  cuts =
+    [15, 14, 9, 8, 5].map(columns => whole_words(copy runs, columns).map(run => run.text).join(""))
   expect cuts == ["Miss. at 27.22%", "Miss. at…", "Miss. at…", "Miss.…", "…"]
 }

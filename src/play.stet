@@ -20,6 +20,8 @@ pub type Play {
   medium: Frozen<Medium>,
   pub readonly closed_slit: Int? = none,
   pub readonly shot: Shot,
+  // The wave that these settings put on the tee, which the claims below count moments from.
+  start: Frozen<Wave>,
   // While the student aims, this is the wave that a putt would start.
   pub readonly ball: Wave,
   pub readonly phase: Phase = :aiming,
@@ -45,11 +47,23 @@ pub type Play {
       and @measured is none
   }
 
+  // Until it's measured, the wave depends only on the hole, the settings and the moment.
+  claim identical(@start.value, Wave.new(@shot.packet(@hole.tee), @lawn.value))
+  claim if @measured is none {
+    identical(@ball, moments_later(@start.value, @medium.value, @history.moment))
+  }
+
+  claim if @phase is :sunk { @measured is not none }
+
   // Only the latest moment of a rolling wave can be undone, so a measurement never is.
   claim if @before_tick is some(earlier) {
     @phase is :rolling
       and identical(@ball, a_moment_later(earlier.ball, @medium.value))
       and earlier.ball.is_outside_walls(@lawn.value)
+      and earlier.history.moment == @history.moment - 1
+      and if @measured is none {
+        identical(earlier.ball, moments_later(@start.value, @medium.value, earlier.history.moment))
+      }
   }
 
   // Only a measurement costs a stroke or finishes the hole, and nothing changes a finished one.
@@ -76,12 +90,14 @@ pub fn Play.new(
   claim result.strokes == strokes and result.phase is :aiming
 
   lawn = hole.green(closed_slit)
+  ball = Wave.new(shot.packet(hole.tee), lawn)
   Play {
     hole,
     medium: Frozen.of(Medium.new(lawn)),
     closed_slit,
     shot,
-    ball: Wave.new(shot.packet(hole.tee), lawn),
+    start: Frozen.of(copy ball),
+    ball,
     lawn: Frozen.of(lawn),
     strokes,
     history: History.new(),
@@ -92,8 +108,10 @@ pub fn Play.new(
 pub fn Play.chance(self) -> Odds {
   claim (F64(result) - @ball.probability_in_cup(@lawn.value) * 10_000.0).abs() <= 0.500001
 
-  odds.nearest(@ball.probability_in_cup(@lawn.value))
+  chance_in_cup(@ball, @lawn.value)
 }
+
+fn chance_in_cup(ball: Wave, lawn: Green) -> Odds { odds.nearest(ball.probability_in_cup(lawn)) }
 
 pub fn Play.is_under_way(self) -> Bool { @phase is :rolling | :paused }
 
@@ -103,6 +121,7 @@ pub fn Play.adjust(edit self, adjustment: Adjustment) {
   if @phase is not :aiming { return }
   @shot.adjust(adjustment)
   @ball = Wave.new(@shot.packet(@hole.tee), @lawn.value)
+  @start = Frozen.of(copy @ball)
 }
 
 // Gives up this putt, and keeps its settings.
@@ -158,7 +177,7 @@ pub fn Play.tick(edit self) {
   if @phase is not :rolling { return }
   @before_tick = Frozen.of(Snapshot { ball: copy @ball, history: copy @history })
   @ball.advance(@medium.value)
-  @history.add_moment(@chance())
+  @history.add_moment(chance_in_cup(@ball, @lawn.value))
 }
 
 // Takes back a tick, if nothing has happened since.
@@ -192,6 +211,15 @@ pub fn Play.step(edit self) {
 fn a_moment_later(take ball: Wave, medium: Medium) -> Wave {
   ball.advance(medium)
   ball
+}
+
+spec fn moments_later(start: Wave, medium: Medium, moments: Int) -> Wave {
+  if moments <= 0 { return start }
+  a_moment_later(moments_later(start, medium, moments - 1), medium)
+}
+
+pub spec fn Play.has_settings_of(self, other: Play) -> Bool {
+  identical(@hole, other.hole) and @shot == other.shot and @closed_slit == other.closed_slit
 }
 
 // Spends a stroke to ask whether the ball is in the cup.

@@ -6,6 +6,7 @@ import ./course
 import ./game { Game }
 import ./help
 import ./hints
+import ./lab { Lab }
 import ./lab_view
 import ./labels
 import ./meter
@@ -76,9 +77,22 @@ pub fn show(edit app: App, support: ColorSupport, is_painting: Bool) {
   }
 
   // The clock adds at most one moment, and none while the terminal is behind.
-  claim Play.step called or Play.tick.calls.size <= (if is_painting { 0 } else { 1 })
+  claim Play.step called
+    or app.game.play.history.moment
+      <= old app.game.play.history.moment + (if is_painting { 0 } else { 1 })
 
-  // The meter and the picture are given the hole as this event has left it.
+  // The kept putt is at my moment, and only keeping, forgetting or going to a hole replaces it.
+  claim if app.game.lab.kept is some(kept) { kept.history.moment == app.game.play.history.moment }
+  claim app.game.lab.keeps_same_putt_as(old app.game.lab)
+    or Lab.keep called
+    or Lab.forget called
+    or Game.go_to called
+
+  // The meter, the picture and the lab are given the hole as this event has left it.
+  claim every lab_view.draw(_, drawn, watching, _) returned _ {
+    identical(drawn, app.game.play) and identical(watching, app.game.lab)
+  }
+
   claim every picture.draw(_, drawn, _, _) returned _ { identical(drawn, app.game.play) }
   claim every meter.show(chance, peak) returned _ {
     chance == app.game.play.chance() and peak == app.game.play.history.peak
@@ -115,7 +129,9 @@ pub fn show(edit app: App, support: ColorSupport, is_painting: Bool) {
 // - If a tick and a key fall due together, it paints only after both. That tick is undone.
 fn keep_time(edit app: App, is_painting: Bool) {
   claim every hole in 0..course.holes.size { app.game.score(hole) == (old app.game).score(hole) }
-  claim app.game.index == old app.game.index
+  claim app.game.index == old app.game.index and identical(app.game.lab, old app.game.lab)
+  claim Play.tick.calls.size <= (if is_painting { 0 } else { 1 })
+  claim app.game.play.history.moment <= old app.game.play.history.moment + Play.tick.calls.size
   claim if old app.game.play.phase is not :rolling { identical(app.game.play, old app.game.play) }
 
   if app.game.play.phase is :rolling
@@ -144,6 +160,8 @@ fn handle_play_keys(edit play: Play) {
     any ui.is_pressed(key, _, _) returned is_down { is_down and key == :char(' ') }
   }
 
+  claim Play.step called or play.history.moment <= old play.history.moment
+
   for (key, adjustment) in adjustment_keys {
     if ui.is_pressed(key) { play.adjust(adjustment) }
   }
@@ -159,6 +177,18 @@ fn handle_play_keys(edit play: Play) {
 }
 
 fn handle_lab_keys(edit app: App) {
+  // The lab only watches. Its keys leave my putt just as it was, except that `k` does what `r`
+  // does.
+  claim identical(app.game.play, old app.game.play)
+    or (Lab.keep called
+      and app.game.play.phase is :aiming
+      and app.game.play.has_settings_of(old app.game.play))
+  claim every hole in 0..course.holes.size { app.game.score(hole) == (old app.game).score(hole) }
+  claim identical(app.game.lab.kept, old app.game.lab.kept) or Lab.keep called or Lab.forget called
+  claim before Lab.keep(_, _) {
+    last ui.is_pressed(key, _, _) returned true and key == :char('k')
+  }
+
   if ui.is_pressed(:char('l')) { app.is_lab_open = not app.is_lab_open }
   if app.game.play.phase is not :sunk and ui.is_pressed(:char('k')) {
     app.game.lab.keep(app.game.play)
@@ -178,6 +208,7 @@ fn handle_lab_keys(edit app: App) {
 fn handle_course_keys(edit app: App) {
   claim every hole in 0..course.holes.size { app.game.score(hole) == (old app.game).score(hole) }
   claim app.game.play.phase is :aiming or identical(app.game.play, old app.game.play)
+  claim Game.go_to called or identical(app.game.lab, old app.game.lab)
 
   for index in 0..course.holes.size {
     if ui.is_pressed(:char(Char(u8('1' + index)))) { app.game.go_to(index) }
