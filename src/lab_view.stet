@@ -140,3 +140,8 @@ fn readings(name: Str, play: Play, lab: Lab) -> Text {
 fn table_row(name: Str, in_cup: Str, beyond: Str) -> Text {
   "{name.pad_end(4)} {in_cup.pad_start(7)} {beyond.pad_start(7)}"
 }
+
+test "a long count of moments widens the panel, and everything still fits at 80 by 24" {
+  layout = Layout.fitting(Frame.new((80, 19)), [Run { text: "Peak at moment 12345678" }])
+  expect layout == Layout { green: 41, profiles: 14, panel: 23, has_graphs: true }
+}

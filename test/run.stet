@@ -1,4 +1,5 @@
-// Plays the built program, PROGRAM, on a terminal of its own: a miss, and then putts until a hit.
+// Plays the built program, PROGRAM, on a terminal of its own: two putts in the lab, a miss, and
+// then putts until a hit.
 import exec
 import net
 import settings
@@ -27,7 +28,12 @@ fn main() {
   terminal = Exec.stream(child, :input) else panic("it has no terminal")
   var screen = tui.Pane.new(80, 24, 0)
   wait_for(terminal, edit screen, "Space putt")
-  terminal.add("9  m".bytes)
+  terminal.add("4{"\x1b[A".repeat(4)}++ks  {".".repeat(88)}".bytes)
+  for text in ["Moment 88", "Mine  10.92%  27.48%", "Kept  21.08%  55.24%"] {
+    wait_for(terminal, edit screen, text)
+  }
+
+  terminal.add("l9  m".bytes)
   wait_for(terminal, edit screen, "Miss. You measured at 0.00%.")
 
   // This putt peaks at about 85%, so 20 misses in a row would mean that the draw is broken.
