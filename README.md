@@ -25,6 +25,9 @@ look shut and barriers can merge. The window never changes the odds.
 | `m` | Measure, at the odds on the meter |
 | `r` | Go back to the tee |
 | `s` | On hole 4, close one slit, then the other, then neither |
+| `l` | Open or close the lab |
+| `k` `x` | Keep this putt to compare with, and go back to the tee, or forget it |
+| `[` `]` | Move the lab's line one cell |
 | `1` to `9` | Go to a hole. After a hit, Enter goes to the next unfinished one |
 | `c` `?` `q` | Scorecard, help and quit |
 
@@ -33,6 +36,22 @@ For a first experiment, press `4` and Space, and watch the fringes form. Then pr
 The holes teach spreading, reflection, diffraction, two-slit interference, tunneling, resonant
 tunneling, band gaps, refraction and the harmonic oscillator. All of it comes from solving
 Schrödinger's equation on a grid of 160 by 80 cells, as the top of src/wave.stet explains.
+
+## The lab
+The lab compares two putts by numbers. Try `4`, `k`, `s` and Space: the kept putt takes both slits,
+and yours takes one. The kept putt rolls on a green of its own, always at your moment, and is never
+measured. Beside the green, the lab shows:
+- The moment, and the first moment at which the meter read its peak.
+- Each putt's chance in the cup, and **Beyond**, its probability to the right of the dashed line.
+- A profile of each, which splits Beyond into one bar for each row of the green. The number under the
+  bars is what a full one stands for.
+- A graph of each one's meter over the latest 200 moments. An `x` on the axis is a miss, and a digit
+  counts several in one column.
+
+It all fits at 80 by 24. The graphs give way below 74 columns or 22 rows, and the profiles below 68 or
+14. The numbers always show from 80 by 16 up, and below 47 columns there's no room for the lab. Beside
+it the green is narrower. From 80 by 16 up it still has every opening and barrier, but an edge may be
+up to two characters from its true place.
 
 ## What's proved
 - A measurement draws one of 10,000 tickets, and sinks the ball exactly when the ticket is below the
@@ -51,8 +70,14 @@ Schrödinger's equation on a grid of 160 by 80 cells, as the top of src/wave.ste
   step or a tick is one moment of the solver.
 - The clock adds at most one moment for each event, and none while the view is told that the terminal
   is still taking a frame. Telling it so is only tested.
-- Taking back a tick only puts the wave and the peak back by one moment, and never undoes a
-  measurement. That the view does so just when a key comes before the tick is painted is only tested.
+- Taking back a tick only puts the wave and the meter's history back by one moment, and never undoes
+  a measurement. That the view does so just when a key comes before the tick is painted is only tested.
+- The kept putt is always at your moment, and has exactly the wave of any putt with its settings
+  that's played to that moment without measuring. Its settings are the ones it was kept with, until
+  it's replaced or forgotten, or you go to a hole. Turning that wave into the lab's numbers and charts
+  is only tested.
+- The lab's keys change no score, and leave your putt as it was, except that `k` sends it back to the
+  tee. The green is only ever drawn with your putt.
 - When the picture shares out its rows or columns among the stretches of wall, barrier and green,
   they stay in order and each gets at least one. Finding those stretches, that there's room for them
   all, and drawing them are only tested.
@@ -75,7 +100,12 @@ check or uses a looser limit, and tested that a leak just over the limit sets it
 - That the screen shows each hole's openings and barriers and no others, with equal barriers equal
   and each edge within one character. That's tried at every width from 80 to 180 and every height
   from 16 to 50, with color and without, and in random windows up to 500 by 140.
-- That the odds are the same in any window.
+- That the same holds beside the lab, with each edge within two characters, at 80 by 16 to 28, at 80
+  to 110 by 24, and in random windows. The line is tried at every place, and hides nothing solid.
+- Beyond and the profile, which are compared with plain sums, and the lab's numbers, bars and graphs
+  as they're read off the screen.
+- That the aiming dots cover no wall or barrier, and that the grass is green in 256 colors.
+- That the odds are the same in any window, and that no number is cut short.
 - The meter's number and bar, the scorecard and the keys.
 - That a slow or stalled terminal is sent every moment, and that the odds last sent are the ones
   that decide. A terminal that lags may still be showing older ones, so on a slow link, pause and let
