@@ -1,8 +1,9 @@
 # Notes
 
 ## Open questions
-- Should my graph jump to 100% at a hit, or fall to 0% at the moment of a miss? For now a moment keeps
-  the reading that it was measured at, as the meter's peak does. A jump would flatten both graphs.
+- Should `,` go back past a miss? For now it stops at the moment of the latest miss, and says why.
+  Going further would either undo the miss, against rules 3 and 12, or have to repeat it on the way
+  forward without a measurement. Putting again is free, and reaches the same moments.
 
 ## Rules that must always hold
 1. A measurement succeeds at exactly the odds on the meter.
@@ -12,7 +13,7 @@
 5. What I see is real quantum mechanics: the wave obeys Schrödinger's equation, so it tunnels
    through thin barriers but never through walls, and closing a slit takes the fringes away.
 6. Each measurement costs me one stroke, nothing else does, and a hit finishes the hole.
-7. While the game is paused, the wave moves only when I step it.
+7. While the game is paused, the wave moves only when I step it, forward or back.
 8. In any window of 80 by 16 or larger, I see every opening and every barrier that the hole has, and
    none that it hasn't, with the lab open or closed.
 9. The window's size and colors change only the picture, and never the odds.
@@ -20,6 +21,8 @@
     measuring, whatever I do to mine.
 11. The lab only watches. It never changes the odds or a score, and its readings never disturb the
     wave.
+12. Stepping back and then forward by as many moments leaves every reading as it was.
+13. Stepping back never changes a score.
 
 ## Other rules
 - The odds are rounded to 0.01% before they're shown or used, so 0.00% never hits and 100.00% never
@@ -49,21 +52,35 @@
   of a number. Nor does any other part of the screen.
 - Brightness is relative to the wave as it is now, so colors from two moments can't be compared.
 
+## Stepping back
+- `,` takes my putt back one moment from the one last shown, and pauses it. It's free, and keeps up
+  as well as `.` does, however long the putt has run. On the tee and after a hit it does nothing.
+- It goes at most 100 moments behind the furthest that the putt has reached, and never before moment
+  0 or the latest miss. At the moment of a miss, the wave is the one that the miss left.
+- At moment 0 the putt is still under way, so the settings stay locked.
+- A `,` that can go no further pauses the putt where it is. The words under the meter then say why
+  until the wave next changes, and still tell of a miss or a closed slit.
+- The peak and its moment stay as they were. They do so even if I then miss at an earlier moment, and
+  the wave takes another course.
+
 ## The lab's other rules
 - It starts closed, and stays open or closed from hole to hole. Opened partway through a putt, it
   shows what it would if it had been open all along.
-- The moment counts from 0 on the tee. The peak's moment is the earliest at which the meter read it.
+- The moment counts from 0 on the tee. The peak's moment is the one at which the meter first read it.
 - Beyond is the probability to the right of the line, rounded as the meter is. After a measurement,
   it and the profile are those of the collapsed wave.
 - The line starts just behind the hole's last wall or barrier, or else at 80, and stops at 2 and 158.
 - The line is an arrow above the green and dashes across it. Inside a wall or a barrier it's only the
   arrow, so that it can't seem to close an opening.
 - The profile has one strip for each row of the green. They're equally deep, and add up to Beyond.
-- The graph covers the latest 200 moments, and each column shows its highest reading. A column with
-  a miss is marked `x`, or with their number if it has several, or `+` for more than nine.
+- The graph covers the latest 200 moments up to the one that's shown, and each column shows its
+  highest reading. A column with a miss is marked `x`, or with their number if it has several, or `+`
+  for more than nine.
+- A moment keeps the reading that it was measured at, so my graph doesn't jump at a hit or a miss.
 - The profiles share a scale, and so do the graphs. Each is a round number that fits what's showing.
 - `k` replaces any kept putt, and goes back to the tee. After a hit it doesn't even open the lab.
-- The kept putt is always at my moment, so it stops at a hit, and `r` and `s` restart it.
+- The kept putt is always at my moment, so it steps back with mine, it stops at a hit, and `r` and
+  `s` restart it.
 - `r` and `s` leave the line and the kept putt. Going to a hole, even the same one, resets the line
   and forgets the kept putt.
 - Everything fits at 80 by 24. In a smaller window the graph gives way first, and then the profile.
