@@ -4,19 +4,29 @@ import ./odds { Odds }
 // How many moments are remembered.
 pub const span = 200
 
+// How many moments a putt can go back, from the furthest that it has reached.
+pub const reach = 100
+
+// What keeps a putt from going any further back.
+pub type Limit = start | miss | out_of_reach
+
 // What the meter read when a moment came, and how many measurements then missed.
 pub data Reading { chance: Odds, misses: Int = 0 }
 
 pub type History {
   // How many moments have passed since the tee.
   pub readonly moment: Int,
+  // The highest that `moment` has been, and what it was at the latest miss.
+  pub readonly furthest: Int = 0,
+  pub readonly missed_at: Int? = none,
   // The best odds that the putt has had while it rolled, and the first moment that had them.
   pub readonly peak: Odds,
   pub readonly peak_moment: Int,
   // One for each of the latest moments, ending with this one.
   pub readonly readings: List<Reading>,
 }
-  claim 0 <= @peak_moment <= @moment and @readings.size == min(@moment + 1, span)
+  claim 0 <= @peak_moment <= @furthest and @readings.size == min(@moment + 1, span)
+  claim 0 <= (@missed_at else 0) <= @moment <= @furthest <= @moment + reach
 
 // No wave starts in the cup.
 pub fn History.new() -> History {
@@ -29,17 +39,36 @@ pub fn History.first_moment(self) -> Int { @moment + 1 - @readings.size }
 pub fn History.add_moment(edit self, chance: Odds) {
   claim @moment == old @moment + 1 and @peak == max(old @peak, chance)
   claim @peak_moment == if @peak == old @peak { old @peak_moment } else { @moment }
+  claim @furthest == max(old @furthest, @moment) and @missed_at == old @missed_at
 
   @moment += 1
+  @furthest = max(@furthest, @moment)
   if chance > @peak { (@peak, @peak_moment) = (chance, @moment) }
   if @readings.size == span { _ = @readings.remove(0) }
   @readings.push(Reading { chance })
 }
 
 pub fn History.add_miss(edit self) {
-  claim identical(self, History { ..old self, readings: @readings })
+  claim identical(self, History { ..old self, missed_at: @moment, readings: @readings })
 
+  @missed_at = @moment
   @readings[@readings.size - 1].misses += 1
+}
+
+// Returns none if the putt can go back from this moment.
+pub fn History.limit(self) -> Limit? {
+  if @missed_at == @moment { return :miss }
+  if @moment == 0 { return :start }
+  if @furthest - @moment == reach { return :out_of_reach }
+  none
+}
+
+// Goes back one moment, to the readings that `earlier` had then. The peak stays.
+pub fn History.go_back(edit self, earlier: History) {
+  require @limit() is none, earlier.moment == @moment - 1
+
+  @moment = earlier.moment
+  @readings = earlier.readings
 }
 
 // Shares out the latest `span` moments among a graph's columns, and returns each one's highest
@@ -88,4 +117,39 @@ test "a column shows the highest of its moments, and no spike or miss is lost at
   for count in 1..=200 {
     expect history.in_columns(count).count(it => it == marked) == 1
   }
+}
+
+test "going back keeps the peak, and brings back a reading that had left the graph" {
+  var history = History.new()
+  for moment in 1..250 { history.add_moment(moment) }
+  earlier = copy history
+  history.add_moment(900)
+  latest = copy history
+
+  history.go_back(earlier)
+  expect history.first_moment() == 50 and history.readings[0].chance == 50
+  expect (history.moment, history.peak, history.peak_moment) == (249, 900, 250)
+  history.add_moment(900)
+  expect history == latest
+}
+
+test "it goes back as far as the start, the latest miss or 100 moments, whichever is nearest" {
+  (furthest, missed_at, earliest, limit) = each(
+    (0, -1, 0, Limit.start),
+    (100, -1, 0, :start),
+    (101, -1, 1, :out_of_reach),
+    (150, 49, 50, :out_of_reach),
+    (150, 51, 51, :miss),
+    (150, 150, 150, :miss),
+  )
+
+  var history = History.new(), past = List<History>()
+  for moment in 1..=furthest {
+    past.push(history)
+    history.add_moment(7)
+    if moment == missed_at { history.add_miss() }
+  }
+
+  while history.limit() is none { history.go_back(past[history.moment - 1]) }
+  expect history.moment == earliest and history.limit() == limit
 }
