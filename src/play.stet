@@ -10,7 +10,7 @@ pub type Phase = aiming | rolling | paused | sunk
 
 pub data Measurement { chance: Odds, is_hit: Bool }
 
-// All that a tick changes.
+// The putt as it was when a tick came.
 data Snapshot { ball: Wave, history: History }
 
 pub type Play {
@@ -29,8 +29,9 @@ pub type Play {
   pub readonly history: History,
   // The latest measurement of this putt.
   pub readonly measured: Measurement? = none,
-  // What `undo_tick` goes back to.
-  before_tick: Frozen<Snapshot>? = none,
+  // The latest moments before this one, oldest first. None is from before a measurement.
+  trail: List<Frozen<Snapshot>> = [],
+  can_undo_tick: Bool = false,
 }
   // The green that's drawn and the one that the wave rolls on are both this hole's, with the slit
   // that's closed now.
@@ -45,6 +46,7 @@ pub type Play {
     identical(@ball, Wave.new(@shot.packet(@hole.tee), @lawn.value))
       and identical(@history, History.new())
       and @measured is none
+      and @trail.is_empty()
   }
 
   // Until it's measured, the wave depends only on the hole, the settings and the moment.
@@ -55,16 +57,16 @@ pub type Play {
 
   claim if @phase is :sunk { @measured is not none }
 
-  // Only the latest moment of a rolling wave can be undone, so a measurement never is.
-  claim if @before_tick is some(earlier) {
-    @phase is :rolling
-      and identical(@ball, a_moment_later(earlier.ball, @medium.value))
+  // Each moment of the trail leads to the next with no measurement between, so none can be undone.
+  claim every at, earlier in @trail {
+    earlier.history.moment == @history.moment - @trail.size + at
       and earlier.ball.is_outside_walls(@lawn.value)
-      and earlier.history.moment == @history.moment - 1
       and if @measured is none {
         identical(earlier.ball, moments_later(@start.value, @medium.value, earlier.history.moment))
       }
   }
+
+  claim if @can_undo_tick { @phase is :rolling and @trail.size > 0 }
 
   // Only a measurement costs a stroke or finishes the hole, and nothing changes a finished one.
   claim every method except [measure] {
@@ -76,7 +78,7 @@ pub type Play {
   }
 
   // A paused wave stays as it is until it's stepped, measured or given up.
-  claim every method except [step, measure] {
+  claim every method except [step, step_back, measure] {
     if old @phase is :paused and @phase is not :aiming { identical(@ball, old @ball) }
   }
 
@@ -131,7 +133,8 @@ pub fn Play.return_to_tee(edit self) {
   @phase = :aiming
   @history = History.new()
   @measured = none
-  @before_tick = none
+  @trail.clear()
+  @can_undo_tick = false
 }
 
 pub fn Play.can_switch_slit(self) -> Bool { @phase is not :sunk and not @hole.slits.is_empty() }
@@ -154,12 +157,12 @@ pub fn Play.roll(edit self) {
 
 pub fn Play.pause(edit self) {
   claim if (old self).is_under_way() {
-    identical(self, Play { ..old self, phase: :paused, before_tick: none })
+    identical(self, Play { ..old self, phase: :paused, can_undo_tick: false })
   }
 
   if @phase is not :rolling { return }
   @phase = :paused
-  @before_tick = none
+  @can_undo_tick = false
 }
 
 // Lets a moment pass on the clock.
@@ -170,26 +173,40 @@ pub fn Play.tick(edit self) {
       and identical(@ball, a_moment_later(old @ball, @medium.value))
       and @history.moment == old @history.moment + 1
       and @history.peak == max(old @history.peak, @chance())
-      and @before_tick is some(earlier)
+      and @can_undo_tick
+      and @trail.last() is some(earlier)
       and identical(earlier.value, Snapshot { ball: old @ball, history: old @history })
   }
 
   if @phase is not :rolling { return }
-  @before_tick = Frozen.of(Snapshot { ball: copy @ball, history: copy @history })
+
+  // The trail holds one moment more than can be reached, in case this tick is undone.
+  if @trail.size > history.reach { _ = @trail.remove(0) }
+  @trail.push(Frozen.of(Snapshot { ball: copy @ball, history: copy @history }))
+  @can_undo_tick = true
   @ball.advance(@medium.value)
   @history.add_moment(chance_in_cup(@ball, @lawn.value))
 }
 
 // Takes back a tick, if nothing has happened since.
 pub fn Play.undo_tick(edit self) {
-  claim identical(self, Play { ..old self, ball: @ball, history: @history, before_tick: none })
-  claim if old @before_tick is some(earlier) {
+  claim identical(self, Play {
+    ..old self,
+    ball: @ball,
+    history: @history,
+    trail: @trail,
+    can_undo_tick: false,
+  })
+
+  claim if old @can_undo_tick and (old @trail).last() is some(earlier) {
     identical(@ball, earlier.ball) and identical(@history, earlier.history)
   } else {
     identical(self, old self)
   }
 
-  earlier = @before_tick.take() else return
+  if not @can_undo_tick { return }
+  @can_undo_tick = false
+  earlier = @trail.pop() else panic("a tick leaves a snapshot")
   @ball = earlier.ball
   @history = earlier.history
 }
@@ -205,6 +222,18 @@ pub fn Play.step(edit self) {
   @roll()
   @tick()
   @pause()
+}
+
+// Takes the wave back by one moment if it can go back, and holds it there.
+pub fn Play.step_back(edit self) {
+  claim if not (old self).is_under_way() { identical(self, old self) }
+
+  if not @is_under_way() { return }
+  @pause()
+  if @history.limit() is not none { return }
+  earlier = @trail.pop() else panic("the trail goes back to the limit")
+  @ball = earlier.ball
+  @history.go_back(earlier.history)
 }
 
 // `Wave.advance`, in a form that a claim can call.
@@ -261,14 +290,16 @@ pub fn Play.measure(edit self) {
     strokes: @strokes,
     history: @history,
     measured: @measured,
-    before_tick: none,
+    trail: @trail,
+    can_undo_tick: false,
   })
 
   if not @is_under_way() { return }
   chance = @chance()
   is_hit = odds.draw(chance)
   @strokes += 1
-  @before_tick = none
+  @trail.clear()
+  @can_undo_tick = false
   @measured = Measurement { chance, is_hit }
   @ball.collapse(@lawn.value, was_in_cup: is_hit)
   if is_hit { @phase = :sunk } else { @history.add_miss() }

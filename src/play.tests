@@ -23,6 +23,7 @@ test "the last winning ticket sinks the ball, which finishes the hole" {
   play.roll()
   play.tick()
   play.step()
+  play.step_back()
   play.measure()
   play.return_to_tee()
   expect play == sunk
@@ -78,6 +79,68 @@ test "a miss can't be undone" {
   expect play.chance() == 0 and play.strokes == 1
 }
 
+test "each step back is the wave of that moment, and as many steps forward restore everything" {
+  var play = near_the_cup(), waves = List<Wave>()
+  if each(false, true) {
+    Random.below.answer_next(losing_ticket)
+    play.measure()
+  }
+
+  steps = each(1, 100)
+  for _ in 0..steps {
+    waves.push(play.ball)
+    play.step()
+  }
+
+  latest = copy play
+  for earlier in reverse waves {
+    play.step_back()
+    expect play.phase is :paused and play.ball == earlier
+    expect play.history.peak == latest.history.peak and play.strokes == latest.strokes
+  }
+
+  // The trail has the same waves, but its snapshots now know of the furthest moment.
+  for _ in 0..steps { play.step() }
+  expect play == Play { ..latest, trail: play.trail }
+  expect play.trail.map(it => it.ball) == latest.trail.map(it => it.ball)
+}
+
+test "stepping back stops at the latest miss, with the cup empty" {
+  var play = near_the_cup()
+  Random.below.answer_next(losing_ticket)
+  play.measure()
+  missed = copy play
+  for _ in 0..5 { play.tick() }
+  for _ in 0..10 { play.step_back() }
+  expect play.ball == missed.ball and play.history.readings == missed.history.readings
+  expect play.phase is :paused and play.chance() == 0 and play.strokes == 1
+}
+
+test "a tick that's undone doesn't count as reached, so all 100 moments are still there" {
+  var play = near_the_cup()
+  play.tick()
+  play.undo_tick()
+  for _ in 0..101 { play.step_back() }
+  expect play.history.moment == 40
+}
+
+test "after a miss at an earlier moment, the wave goes on from the miss" {
+  var returned = near_the_cup(), direct = Play.new(course.open_green)
+  for _ in 0..20 { returned.step_back() }
+  direct.roll()
+  for _ in 0..120 { direct.step() }
+  for _ in 0..2 { Random.below.answer_next(losing_ticket) }
+  returned.measure()
+  direct.measure()
+  for _ in 0..30 {
+    returned.step()
+    direct.step()
+    expect returned.ball == direct.ball and returned.history.readings == direct.history.readings
+  }
+
+  expect returned.history.peak == near_the_cup().history.peak
+}
+
 test "a miss is recorded at its moment, and going back to the tee starts the count again" {
   var play = near_the_cup()
   chance = play.chance()
@@ -112,6 +175,7 @@ type Action =
   | wait
   | undo_tick
   | step
+  | step_back
   | measure
   | miss
   | switch_slit
@@ -130,6 +194,7 @@ fn Play.act_and_check(edit self, actions: [Action]) {
       :wait => for _ in 0..5 { @tick() }
       :undo_tick => @undo_tick()
       :step => @step()
+      :step_back => @step_back()
       :measure => @measure()
       :miss => if @is_under_way() {
         Random.below.answer_next(losing_ticket)
