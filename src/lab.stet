@@ -60,8 +60,8 @@ pub fn Lab.keep(edit self, play: Play) {
 
 pub fn Lab.forget(edit self) { @kept = none }
 
-// Brings the kept putt to a moment. The student's only goes on by one, back by one or back to the
-// tee, so this takes one moment's work at most.
+// Brings the kept putt to a moment. The student's only goes on by one or back to the tee, or else
+// takes back a tick, a step or both. So this takes one moment's work at most.
 pub fn Lab.follow(edit self, moment: Int) {
   require moment >= 0
 
@@ -70,6 +70,7 @@ pub fn Lab.follow(edit self, moment: Int) {
 
   edit kept = @kept else return
   if kept.history.moment > moment { kept.undo_tick() }
+  if kept.history.moment == moment + 1 and moment > 0 { kept.step_back() }
   if kept.history.moment > moment { kept.return_to_tee() }
   while kept.history.moment < moment {
     kept.roll()

@@ -24,12 +24,15 @@ test "wherever the line is, Beyond is a plain sum over the cells to its right" {
 test "the kept putt follows to any moment, forward or back, as if it had been played there" {
   var lab = Lab.new(course.two_slits)
   lab.keep(through_one_slit())
-  for moment in [88, 87, 86, 86, 90, 0, 1, 0] {
+  for moment in [88, 87, 86, 86, 90, 88, 87, 0, 1, 0] {
     lab.follow(moment)
     var played = Play.new(course.two_slits, shot: Shot { strength: 9, spread: 8 }, closed_slit: 0)
     played.roll()
     for _ in 0..moment { played.step() }
-    expect lab.kept?.ball == played.ball and lab.kept?.history == played.history
+    kept = lab.kept else panic("it was kept")
+    expect kept.ball == played.ball and kept.history.moment == moment
+    expect kept.history.readings == played.history.readings
+    if kept.history.furthest == moment { expect kept.history == played.history }
   }
 }
 

@@ -287,6 +287,65 @@ test "my graph marks each miss, and they move left once it holds 200 moments" {
   expect shows(edit window, "77  miss at 87   276")
 }
 
+fn back(moments: Int) -> Text { ",".repeat(moments) }
+
+// The meter peaked 13 moments ago.
+const past_the_peak = "5{up.repeat(4)}{putt(86)}"
+
+test "I step back to the peak and past it, and forward again to the very same screen" {
+  var window = after_keys("l{past_the_peak}")
+  first_paused = window.look().runs()
+  expect window.odds() == "15.86%" and graph(edit window, "Mine").heights[8] > 0
+  window.press(",")
+  expect number_after(edit window, "Moment") == 85 and window.odds() == "17.39%"
+
+  for (presses, moment, reading) in [(12, 73, "28.04% 34.27%"), (10, 63, "20.83% 34.22%")] {
+    window.press(back(presses))
+    expect number_after(edit window, "Moment") == moment and shows(edit window, "Strokes 0")
+    expect readings(edit window, "Mine") == reading and reading.starts_with(window.odds())
+    expect shows(edit window, "peak  28.04%") and number_after(edit window, "Peak at moment") == 73
+    expect graph(edit window, "Mine").heights.find_last_where(height => height > 0) == moment / 10
+  }
+
+  var direct = after_keys("l5{up.repeat(4)}{putt(63)}")
+  expect graph(edit window, "Mine") == graph(edit direct, "Mine")
+  window.press(".".repeat(23))
+  expect window.look().runs() == first_paused
+}
+
+test "with the lab closed, I step back to the very screen of the peak, and measure there" {
+  var window = after_keys(past_the_peak), direct = after_keys("5{up.repeat(4)}{putt(73)}")
+  for (presses, reading) in [(0, "15.86%"), (1, "17.39%"), (12, "28.04%")] {
+    window.press(back(presses))
+    expect window.odds() == reading and not shows(edit window, "Beyond")
+  }
+
+  expect window.look().runs() == direct.look().runs()
+  (ticket, outcome) = each((2803, "In the hole!"), (2804, "Miss."))
+  Random.below.answer_next(ticket)
+  window.press("m")
+  expect shows(edit window, "{outcome} You measured at 28.04%.") and shows(edit window, "Strokes 1")
+}
+
+test "the kept putt comes back with mine" {
+  var window = after_keys("{off_resonance}{back(23)}")
+  expect number_after(edit window, "Moment") == 75
+  expect readings(edit window, "Mine") == "18.46% 24.77%"
+  expect readings(edit window, "Kept") == "19.49% 62.87%"
+
+  // Mine peaks here, so nothing on the screen tells that it has been further.
+  var direct = after_keys("6{up}{up}++k{up}{up}{putt(75)}")
+  expect window.look().runs() == direct.look().runs()
+}
+
+test "on the tee and after a hit, a comma does nothing" {
+  Random.below.answer_next(0)
+  var window = after_keys(each("l", "{in_the_tunnel_cup}m"))
+  before = window.look().runs()
+  window.press(",")
+  expect window.look().runs() == before
+}
+
 test "the graphs give way first, then the profiles, and from 80 by 16 up never the numbers" {
   var window = after_keys("4\x1b[Cks{putt(1)}", :no_color)
   numbers = ["Moment 1", "Peak at moment 0", "Line at 64", "aim -2°", "both slits open"]

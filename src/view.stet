@@ -69,7 +69,10 @@ pub fn show(edit app: App, support: ColorSupport, is_painting: Bool) {
 
   // A paused wave stays as it is until it's stepped, measured, given up or resumed by Space.
   claim if old app.game.play.phase is :paused and app.game.play.phase is not :aiming {
-    Play.step called or Play.measure called or identical(app.game.play.ball, old app.game.play.ball)
+    Play.step called
+      or Play.measure called
+      or identical(app.game.play.ball, old app.game.play.ball)
+      or any ui.is_pressed(key, _, _) returned is_down { is_down and key == :char(',') }
   }
 
   claim if old app.game.play.phase is :paused and app.game.play.phase is :rolling {
@@ -153,7 +156,10 @@ fn handle_play_keys(edit play: Play) {
   claim if (play.phase is :sunk) != (old play.phase is :sunk) { play.strokes != old play.strokes }
   claim if old play.phase is :sunk { identical(play, old play) }
   claim if old play.phase is :paused and play.phase is not :aiming {
-    Play.step called or Play.measure called or identical(play.ball, old play.ball)
+    Play.step called
+      or Play.measure called
+      or identical(play.ball, old play.ball)
+      or any ui.is_pressed(key, _, _) returned is_down { is_down and key == :char(',') }
   }
 
   claim if old play.phase is :paused and play.phase is :rolling {
@@ -171,6 +177,7 @@ fn handle_play_keys(edit play: Play) {
   }
 
   if ui.is_pressed(:char('.')) { play.step() }
+  if ui.is_pressed(:char(',')) { play.step_back() }
   if ui.is_pressed(:char('m')) { play.measure() }
   if ui.is_pressed(:char('s')) { play.switch_slit() }
   if ui.is_pressed(:char('r')) { play.return_to_tee() }

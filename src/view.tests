@@ -133,6 +133,34 @@ test "measuring on the tee does nothing" {
   expect student.look().contains("Strokes 0") and Random.below.calls.is_empty()
 }
 
+test "a comma pauses a rolling putt one moment before the last shown, and Space rolls it on" {
+  var student = Student.new()
+  student.press("k ")
+  student.wait(5)
+  student.session.advance(each(0ms, tick))  // A tick that's due hasn't been shown.
+  student.press(",")
+  student.wait(3)
+  expect student.app.game.play.history.moment == 4 and student.look().contains("Paused")
+
+  student.press(" ")
+  student.wait(3)
+  expect student.app.game.play.history.moment == 7 and not student.look().contains("Paused")
+}
+
+test "the kept putt steps back as far as mine can, and never has to start again from the tee" {
+  var student = Student.new()
+  student.press("k  {".".repeat(128)} ")
+  student.wait(2)
+  student.session.advance(each(0ms, tick))
+  for moment in reverse 30..130 {
+    student.press(",")
+
+    // Starting again would bring its furthest moment down to this one.
+    kept = student.app.game.lab.kept else panic("it was kept")
+    expect kept.history.moment == moment and kept.history.furthest >= 129
+  }
+}
+
 test "a digit goes to that hole, whose whole note fits on the screen" {
   index = each(0..course.holes.size)
   var student = Student.new()
@@ -287,7 +315,7 @@ test "at any width, each number on the meter is whole, and is there if there's r
 type Keys = List<u8> where it.size <= 30
 
 test "any keys in any window keep the wave whole" (keys: Keys, columns: u8, rows: u8) {
-  choices = [left, right, up, down] + " .mrs+-149c?\rlkx[]".char_list().map(char => "{char}")
+  choices = [left, right, up, down] + " .,mrs+-149c?\rlkx[]".char_list().map(char => "{char}")
   var student = Student.new()
   student.session.resize((columns, rows / 4))
   for key in keys {
@@ -300,6 +328,7 @@ test "any keys in any window keep the wave whole" (keys: Keys, columns: u8, rows
 table Key | sent: Str {
   space   | " "
   dot     | "."
+  comma   | ","
   lucky_m | "m"
   other_m | "m"
   r       | "r"
@@ -323,6 +352,7 @@ fn Game.press(edit self, key: Key) {
   match key {
     :space => if @play.phase is :rolling { @play.pause() } else { @play.roll() }
     :dot => @play.step()
+    :comma => @play.step_back()
     :lucky_m | :other_m => @play.measure()
     :r | :k => @play.return_to_tee()
     :s => @play.switch_slit()
@@ -386,6 +416,7 @@ test "whatever I do to mine, and whenever, the kept putt is that putt played to 
     }
 
     kept = student.app.game.lab.kept
-    expect kept?.ball == expected?.ball and kept?.history == expected?.history
+    expect kept?.ball == expected?.ball and kept?.history.readings == expected?.history.readings
+    if mine.history.furthest == mine.history.moment { expect kept?.history == expected?.history }
   }
 }
