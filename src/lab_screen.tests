@@ -338,6 +338,68 @@ test "the kept putt comes back with mine" {
   expect window.look().runs() == direct.look().runs()
 }
 
+const refusal = "It can go no further back"
+
+test "it stops 100 moments behind the furthest, and says why until the wave changes" {
+  var window = after_keys("l{up.repeat(4)}{putt(340)}{back(120)}")
+  stopped = window.look().runs()
+  expect number_after(edit window, "Moment") == 240 and shows(edit window, "Paused")
+  expect shows(edit window, "{refusal}: this is 100 moments behind the furthest it reached.")
+  expect readings(edit window, "Mine") == "0.14% 16.70%"
+  expect shows(edit window, "41    moments    240")
+
+  window.press(".".repeat(10))
+  expect readings(edit window, "Mine")?.ends_with(" 4.66%") == true
+  expect not shows(edit window, refusal)
+  window.press(back(10))
+  expect number_after(edit window, "Moment") == 240 and not shows(edit window, refusal)
+  window.press(back(10))
+  expect window.look().runs() == stopped
+}
+
+test "it stops at moment 0, where the settings stay locked until r" {
+  var window = after_keys("l{putt(3)}{back(5)}")
+  expect number_after(edit window, "Moment") == 0 and shows(edit window, "Paused")
+  expect shows(edit window, "{refusal}: this is the start of the putt.")
+
+  stopped = window.look().runs()
+  window.press("{up}\x1b[C+")
+  expect window.look().runs() == stopped
+  window.press("r{up}\x1b[C+")
+  expect shows(edit window, "Aim -2°  Strength 6  Spread 7") and not shows(edit window, refusal)
+}
+
+test "it stops at a miss, which keeps its stroke, its empty cup and its mark on the graph" {
+  Random.below.answer_next(9999)
+  var window = after_keys("{in_the_tunnel_cup}m{".".repeat(10)}{back(20)}")
+  expect number_after(edit window, "Moment") == 76 and shows(edit window, "Strokes 1")
+  expect shows(edit window, "{refusal}: a measurement can't be undone.")
+  expect shows(edit window, "Miss. You measured at 27.22%.") and shows(edit window, "miss at 76")
+  expect readings(edit window, "Mine") == "0.00% 9.69%"
+  expect readings(edit window, "Kept") == "27.22% 34.27%"
+
+  window.press(".".repeat(10))
+  expect shows(edit window, "Mine   0.97%") and shows(edit window, "Kept  15.86%")
+}
+
+test "the reason stays through whatever leaves the wave alone, and so does a closed slit's name" {
+  var window = after_keys("4s {each("", "m")},")
+  expect shows(edit window, "Paused")
+  for keys in ["", "l", "]", "x", "?\r", " "] {
+    window.press(keys)
+    expect shows(edit window, refusal) and shows(edit window, "The upper slit is closed.")
+  }
+
+  // This tick is taken back before it's shown.
+  window.session.advance(33ms)
+  window.press(" ")
+  expect shows(edit window, refusal) and number_after(edit window, "Moment") == 0
+
+  window.press(each(" ", ".", "m", "r", "s", "k", "4"))
+  window.session.advance(33ms)
+  expect not shows(edit window, refusal)
+}
+
 test "on the tee and after a hit, a comma does nothing" {
   Random.below.answer_next(0)
   var window = after_keys(each("l", "{in_the_tunnel_cup}m"))

@@ -1,7 +1,7 @@
 // One hole as it's played. This module knows nothing about the screen.
 import ./course { Hole }
 import ./green { Green }
-import ./history { History }
+import ./history { History, Limit }
 import ./odds { Odds }
 import ./shot { Adjustment, Shot }
 import ./wave { Medium, Wave }
@@ -11,7 +11,7 @@ pub type Phase = aiming | rolling | paused | sunk
 pub data Measurement { chance: Odds, is_hit: Bool }
 
 // The putt as it was when a tick came.
-data Snapshot { ball: Wave, history: History }
+data Snapshot { ball: Wave, history: History, stopped_by: Limit? }
 
 pub type Play {
   pub readonly hole: Hole,
@@ -29,6 +29,8 @@ pub type Play {
   pub readonly history: History,
   // The latest measurement of this putt.
   pub readonly measured: Measurement? = none,
+  // Why a step back was refused, until the wave next changes.
+  pub readonly stopped_by: Limit? = none,
   // The latest moments before this one, oldest first. None is from before a measurement.
   trail: List<Frozen<Snapshot>> = [],
   can_undo_tick: Bool = false,
@@ -46,6 +48,7 @@ pub type Play {
     identical(@ball, Wave.new(@shot.packet(@hole.tee), @lawn.value))
       and identical(@history, History.new())
       and @measured is none
+      and @stopped_by is none
       and @trail.is_empty()
   }
 
@@ -133,6 +136,7 @@ pub fn Play.return_to_tee(edit self) {
   @phase = :aiming
   @history = History.new()
   @measured = none
+  @stopped_by = none
   @trail.clear()
   @can_undo_tick = false
 }
@@ -175,14 +179,23 @@ pub fn Play.tick(edit self) {
       and @history.peak == max(old @history.peak, @chance())
       and @can_undo_tick
       and @trail.last() is some(earlier)
-      and identical(earlier.value, Snapshot { ball: old @ball, history: old @history })
+      and identical(earlier.value, Snapshot {
+        ball: old @ball,
+        history: old @history,
+        stopped_by: old @stopped_by,
+      })
   }
 
   if @phase is not :rolling { return }
 
   // The trail holds one moment more than can be reached, in case this tick is undone.
   if @trail.size > history.reach { _ = @trail.remove(0) }
-  @trail.push(Frozen.of(Snapshot { ball: copy @ball, history: copy @history }))
+  @trail.push(Frozen.of(Snapshot {
+    ball: copy @ball,
+    history: copy @history,
+    stopped_by: @stopped_by.take(),
+  }))
+
   @can_undo_tick = true
   @ball.advance(@medium.value)
   @history.add_moment(chance_in_cup(@ball, @lawn.value))
@@ -194,6 +207,7 @@ pub fn Play.undo_tick(edit self) {
     ..old self,
     ball: @ball,
     history: @history,
+    stopped_by: @stopped_by,
     trail: @trail,
     can_undo_tick: false,
   })
@@ -209,6 +223,7 @@ pub fn Play.undo_tick(edit self) {
   earlier = @trail.pop() else panic("a tick leaves a snapshot")
   @ball = earlier.ball
   @history = earlier.history
+  @stopped_by = earlier.stopped_by
 }
 
 // Moves the wave on by one moment, and holds it there.
@@ -230,7 +245,8 @@ pub fn Play.step_back(edit self) {
 
   if not @is_under_way() { return }
   @pause()
-  if @history.limit() is not none { return }
+  @stopped_by = @history.limit()
+  if @stopped_by is not none { return }
   earlier = @trail.pop() else panic("the trail goes back to the limit")
   @ball = earlier.ball
   @history.go_back(earlier.history)
@@ -290,6 +306,7 @@ pub fn Play.measure(edit self) {
     strokes: @strokes,
     history: @history,
     measured: @measured,
+    stopped_by: none,
     trail: @trail,
     can_undo_tick: false,
   })
@@ -298,6 +315,7 @@ pub fn Play.measure(edit self) {
   chance = @chance()
   is_hit = odds.draw(chance)
   @strokes += 1
+  @stopped_by = none
   @trail.clear()
   @can_undo_tick = false
   @measured = Measurement { chance, is_hit }

@@ -6,6 +6,7 @@ import ./course
 import ./game { Game }
 import ./help
 import ./hints
+import ./history { Limit }
 import ./lab { Lab }
 import ./lab_view
 import ./labels
@@ -277,7 +278,13 @@ fn header(play: Play, index: Int) {
 
 fn commentary(play: Play) {
   slit = play.closed_slit.map(index => " The {course.slit_names[index]} slit is closed.") else ""
+  refusal = play.stopped_by.map(limit => "It can go no further back: {reason_for(limit)}.")
   measured = play.measured else {
+    if refusal is some(words) {
+      labels.show(words, style: bold)
+      return labels.show(slit.trim(), style: bold)
+    }
+
     if slit.is_empty() { return ui.text(play.hole.note) }
     closed = Run { text: slit.trim(), style: bold }
     return ui.styled_text([closed, Run { text: " {course.one_slit_note}" }])
@@ -290,8 +297,15 @@ fn commentary(play: Play) {
     labels.show("That's {scorecard.verdict(play.strokes, play.hole.par)}, with {strokes}.")
   } else {
     labels.show("Miss. {outcome}", style: Style { color: :red, bold: true })
+    if refusal is some(words) { return labels.show(words, style: bold) }
     labels.show("That emptied the cup and scaled the rest of the wave back up to 100%.")
   }
+}
+
+table reason_for(limit: Limit) -> Text {
+  :start        => "this is the start of the putt"
+  :miss         => "a measurement can't be undone"
+  :out_of_reach => "this is {history.reach} moments behind the furthest it reached"
 }
 
 // Each hint is a key and what it does.
