@@ -14,7 +14,7 @@ const keys = [
   ("↑ ↓", "putt harder or softer"),
   ("- +", "start the ball tighter or wider"),
   ("Space", "putt, pause or resume"),
-  (".", "advance one moment"),
+  (", .", "go back one moment, or advance one"),
   ("m", "measure, at the odds on the meter"),
   ("r", "go back to the tee"),
   ("s", "close one slit, then the other, then neither"),

@@ -443,6 +443,20 @@ test "the hints and the help give the lab's keys" {
   expect not shows(edit window, "…")
 }
 
+test "at 80 by 24 the hints and the help give the comma, and nothing is lost" {
+  (keys, action) = each(("4 ", "pause"), ("4  ", "resume"))
+  var window = after_keys("{each("", "l")}{keys}")
+  expect window.look().text().lines()[23].trim()
+    == "m measure Space {action} ,. step r re-tee s slits l lab 1-9 hole ? help q quit"
+
+  window.press("?")
+  for words in ["The ball is a wave", ", .    go back one moment, or advance one", "Esc close"] {
+    expect shows(edit window, words)
+  }
+
+  expect not shows(edit window, "…")
+}
+
 // Returns each stretch of characters that a number can be made of, if it has a digit.
 fn numbers_in(text: Str) -> List<Text> {
   spaced = text.char_list().map(it => if it.is_digit() or it is '.' | '%' { "{it}" } else { " " })

@@ -311,8 +311,8 @@ table reason_for(limit: Limit) -> Text {
 // Each hint is a key and what it does.
 table phase_hints(phase: Phase) -> List<Text> {
   :aiming  => ["←→ aim", "↑↓ strength", "-+ spread", "Space putt"]
-  :rolling => ["m measure", "Space pause", ". step", "r re-tee"]
-  :paused  => ["m measure", "Space resume", ". step", "r re-tee"]
+  :rolling => ["m measure", "Space pause", ",. step", "r re-tee"]
+  :paused  => ["m measure", "Space resume", ",. step", "r re-tee"]
   :sunk    => ["Enter go on", "c scorecard"]
 }
 
