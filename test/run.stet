@@ -1,5 +1,5 @@
-// Plays the built program, PROGRAM, on a terminal of its own: two putts in the lab, a miss, and
-// then putts until a hit.
+// Plays the built program, PROGRAM, on a terminal of its own: two putts in the lab, stepped back
+// from early and late, a miss, and then putts until a hit.
 import exec
 import net
 import settings
@@ -32,6 +32,21 @@ fn main() {
   for text in ["Moment 88", "Mine  10.92%  27.48%", "Kept  21.08%  55.24%"] {
     wait_for(terminal, edit screen, text)
   }
+
+  terminal.add(",".repeat(88).bytes)
+  wait_for(terminal, edit screen, "Moment 0")
+  terminal.add(".".repeat(88).bytes)
+  for text in ["Moment 88", "Mine  10.92%  27.48%", "Kept  21.08%  55.24%"] {
+    wait_for(terminal, edit screen, text)
+  }
+
+  for moment in 188..=1088 by 100 {
+    terminal.add(".".repeat(100).bytes)
+    wait_for(terminal, edit screen, "Moment {moment}")
+  }
+
+  terminal.add(",".repeat(120).bytes)
+  for text in ["100 moments behind", "Moment 988"] { wait_for(terminal, edit screen, text) }
 
   terminal.add("l9  m".bytes)
   wait_for(terminal, edit screen, "Miss. You measured at 0.00%.")
