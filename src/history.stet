@@ -40,6 +40,7 @@ pub fn History.add_moment(edit self, chance: Odds) {
   claim @moment == old @moment + 1 and @peak == max(old @peak, chance)
   claim @peak_moment == if @peak == old @peak { old @peak_moment } else { @moment }
   claim @furthest == max(old @furthest, @moment) and @missed_at == old @missed_at
+  claim @follows(old self, chance)
 
   @moment += 1
   @furthest = max(@furthest, @moment)
@@ -55,8 +56,24 @@ pub fn History.add_miss(edit self) {
   @readings[@readings.size - 1].misses += 1
 }
 
+// The earliest moment that the putt can go back to. The 100 is written out, so that `reach` can't
+// move it.
+pub spec fn History.earliest(self) -> Int { max(@furthest - 100, @missed_at else 0) }
+
+// Whether this is one moment after `earlier`, with no miss since, and the meter read `chance`. The
+// putt may have been further in between.
+pub spec fn History.follows(self, earlier: History, chance: Odds) -> Bool {
+  @moment == earlier.moment + 1
+    and @readings == earlier.readings.last_items(span - 1) + [Reading { chance }]
+    and @missed_at == earlier.missed_at
+    and @furthest >= earlier.furthest
+    and @peak >= max(earlier.peak, chance)
+}
+
 // Returns none if the putt can go back from this moment.
 pub fn History.limit(self) -> Limit? {
+  claim (result is none) == (@moment > @earliest())
+
   if @missed_at == @moment { return :miss }
   if @moment == 0 { return :start }
   if @furthest - @moment == reach { return :out_of_reach }

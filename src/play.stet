@@ -13,6 +13,12 @@ pub data Measurement { chance: Odds, is_hit: Bool }
 // The putt as it was when a tick came.
 data Snapshot { ball: Wave, history: History, stopped_by: Limit? }
 
+// Whether one tick after this snapshot, the putt has this wave and this history's readings.
+spec fn Snapshot.leads_to(self, ball: Wave, later: History, medium: Medium, lawn: Green) -> Bool {
+  identical(ball, a_moment_later(@ball, medium))
+    and later.follows(@history, chance_in_cup(ball, lawn))
+}
+
 pub type Play {
   pub readonly hole: Hole,
   // These two are large and seldom change, and the view copies a Play at every event.
@@ -60,7 +66,7 @@ pub type Play {
 
   claim if @phase is :sunk { @measured is not none }
 
-  // Each moment of the trail leads to the next with no measurement between, so none can be undone.
+  // The trail is the moments just before this one.
   claim every at, earlier in @trail {
     earlier.history.moment == @history.moment - @trail.size + at
       and earlier.ball.is_outside_walls(@lawn.value)
@@ -69,7 +75,25 @@ pub type Play {
       }
   }
 
-  claim if @can_undo_tick { @phase is :rolling and @trail.size > 0 }
+  // Each of them leads to the next with no measurement between, so a measurement is never undone.
+  claim every at in 1..@trail.size {
+    @trail[at - 1].leads_to(@trail[at].ball, @trail[at].history, @medium.value, @lawn.value)
+  }
+
+  claim if @trail.last() is some(earlier) {
+    earlier.leads_to(@ball, @history, @medium.value, @lawn.value)
+  }
+
+  // It has every moment that the putt can go back to, even if a tick is undone, and stays short.
+  claim if @is_under_way() { @history.moment - @trail.size <= @history.earliest() }
+  claim if @can_undo_tick {
+    @phase is :rolling
+      and @trail.last() is some(earlier)
+      and @history.moment - @trail.size <= earlier.history.earliest()
+  }
+
+  claim @trail.size <= 101
+  claim if @stopped_by is not none { @is_under_way() }
 
   // Only a measurement costs a stroke or finishes the hole, and nothing changes a finished one.
   claim every method except [measure] {
@@ -230,8 +254,15 @@ pub fn Play.undo_tick(edit self) {
 pub fn Play.step(edit self) {
   claim if not (old self).is_under_way() { identical(self, old self) }
   claim if (old self).is_under_way() {
-    @phase is :paused and identical(@ball, a_moment_later(old @ball, @medium.value))
+    @phase is :paused
+      and identical(@ball, a_moment_later(old @ball, @medium.value))
+      and @history.follows(old @history, @chance())
+      and @history.peak == max(old @history.peak, @chance())
+      and @history.furthest == max(old @history.furthest, @history.moment)
   }
+
+  claim if @history.peak == old @history.peak { @history.peak_moment == old @history.peak_moment }
+  claim @has_settings_of(old self)
 
   if not @is_under_way() { return }
   @roll()
@@ -242,6 +273,24 @@ pub fn Play.step(edit self) {
 // Takes the wave back by one moment if it can go back, and holds it there.
 pub fn Play.step_back(edit self) {
   claim if not (old self).is_under_way() { identical(self, old self) }
+  claim if (old self).is_under_way() and old @history.moment > (old @history).earliest() {
+    @phase is :paused
+      and @stopped_by is none
+      and (old @history).follows(@history, (old self).chance())
+      and identical(old @ball, a_moment_later(@ball, @medium.value))
+  }
+
+  claim if (old self).is_under_way() and old @history.moment <= (old @history).earliest() {
+    @phase is :paused
+      and @stopped_by is not none
+      and identical(@ball, old @ball)
+      and identical(@history, old @history)
+  }
+
+  // The peak, the limits and the settings stay as they were.
+  claim @history.peak == old @history.peak and @history.peak_moment == old @history.peak_moment
+  claim @history.furthest == old @history.furthest and @history.missed_at == old @history.missed_at
+  claim @has_settings_of(old self)
 
   if not @is_under_way() { return }
   @pause()
@@ -250,6 +299,20 @@ pub fn Play.step_back(edit self) {
   earlier = @trail.pop() else panic("the trail goes back to the limit")
   @ball = earlier.ball
   @history.go_back(earlier.history)
+}
+
+// Stepping back and then forward by as many moments leaves the wave, the peak and all the meter's
+// readings as they were. This is here for its claim. It's no `proof fn`, since a step can panic.
+pub fn back_and_forward(edit play: Play, moments: Int) {
+  proved require play.is_under_way(), 0 <= moments <= play.history.moment - play.history.earliest()
+
+  claim identical(play.ball, old play.ball) and identical(play.history, old play.history)
+  claim play.is_under_way() and play.has_settings_of(old play)
+
+  if moments == 0 { return }
+  play.step_back()
+  back_and_forward(edit play, moments - 1)
+  play.step()
 }
 
 // `Wave.advance`, in a form that a claim can call.

@@ -105,6 +105,12 @@ test "each step back is the wave of that moment, and as many steps forward resto
   expect play.trail.map(it => it.ball) == latest.trail.map(it => it.ball)
 }
 
+test "the round trip that's proved does return, from as far back as a putt can go" {
+  var play = near_the_cup()
+  back_and_forward(edit play, 100)
+  expect play.ball == near_the_cup().ball and play.history == near_the_cup().history
+}
+
 test "stepping back stops at the latest miss, with the cup empty" {
   var play = near_the_cup()
   Random.below.answer_next(losing_ticket)

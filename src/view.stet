@@ -168,6 +168,9 @@ fn handle_play_keys(edit play: Play) {
   }
 
   claim Play.step called or play.history.moment <= old play.history.moment
+  claim before Play.step_back(_) {
+    last ui.is_pressed(key, _, _) returned true and key == :char(',')
+  }
 
   for (key, adjustment) in adjustment_keys {
     if ui.is_pressed(key) { play.adjust(adjustment) }
