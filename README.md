@@ -21,7 +21,7 @@ look shut and barriers can merge. The window never changes the odds.
 | ↑ ↓ | Putt harder or softer |
 | `-` `+` | Start the ball tighter or wider |
 | Space | Putt, pause or resume |
-| `.` | Advance one moment |
+| `,` `.` | Go back one moment, or advance one, and pause there |
 | `m` | Measure, at the odds on the meter |
 | `r` | Go back to the tee |
 | `s` | On hole 4, close one slit, then the other, then neither |
@@ -32,6 +32,9 @@ look shut and barriers can merge. The window never changes the odds.
 | `c` `?` `q` | Scorecard, help and quit |
 
 For a first experiment, press `4` and Space, and watch the fringes form. Then press `s` and Space.
+
+If the meter peaks before you can pause, step back to the peak with `,`. That's free, and goes up to
+100 moments behind the furthest that the putt has reached, but never past its start or a miss.
 
 The holes teach spreading, reflection, diffraction, two-slit interference, tunneling, resonant
 tunneling, band gaps, refraction and the harmonic oscillator. All of it comes from solving
@@ -66,12 +69,20 @@ up to two characters from its true place.
 - Only `m` measures. Measuring a wave that's been putted costs one stroke, and only that can finish a
   hole. No other key and no timer changes any hole's score, even by leaving and coming back.
 - The clock doesn't move a wave that's paused, on the tee or in the hole. A paused wave stays as it
-  is until it's stepped, measured or given up, and only Space resumes it. Only `.` steps it, and a
-  step or a tick is one moment of the solver.
+  is until it's stepped, measured or given up, and only Space resumes it. Only `.` and `,` step
+  it, and a step or a tick is one moment of the solver.
+- A step back pauses a putt that's under way, at the wave that one moment of the solver turns into
+  the one that it had. It's refused just at moment 0, at the latest miss, and 100 moments behind the
+  furthest, and then the wave stays as it is. It never undoes a measurement, or changes a score, a
+  setting, the peak or the peak's moment. Which reason the screen gives, and for how long, is only
+  tested.
+- Stepping back and then forward by as many moments, within those limits, leaves exactly the same
+  wave, moment, peak and readings for the graph. That the screen is then the same is only tested.
 - The clock adds at most one moment for each event, and none while the view is told that the terminal
   is still taking a frame. Telling it so is only tested.
 - Taking back a tick only puts the wave and the meter's history back by one moment, and never undoes
   a measurement. That the view does so just when a key comes before the tick is painted is only tested.
+- A putt holds at most 101 earlier waves, about 20 MB, however long it runs.
 - The kept putt is always at your moment, and has exactly the wave of any putt with its settings
   that's played to that moment without measuring. Its settings are the ones it was kept with, until
   it's replaced or forgotten, or you go to a hole. Turning that wave into the lab's numbers and charts
@@ -104,6 +115,8 @@ check or uses a looser limit, and tested that a leak just over the limit sets it
   to 110 by 24, and in random windows. The line is tried at every place, and hides nothing solid.
 - Beyond and the profile, which are compared with plain sums, and the lab's numbers, bars and graphs
   as they're read off the screen.
+- That the kept putt steps back without being played again from the tee, which is what lets `,` keep
+  up in a long putt.
 - That the aiming dots cover no wall or barrier, and that the grass is green in 256 colors.
 - That the odds are the same in any window, and that no number is cut short.
 - The meter's number and bar, the scorecard and the keys.
