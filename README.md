@@ -57,44 +57,51 @@ it the green is narrower. From 80 by 16 up it still has every opening and barrie
 up to two characters from its true place.
 
 ## What's proved
-- A measurement draws one of 10,000 tickets, and sinks the ball exactly when the ticket is below the
-  odds at that instant, in hundredths of a percent. That the tickets are equally likely is assumed
-  of the system's random numbers.
-- Those odds are the sum over the cup, rounded to the nearest 0.01%, and the meter is handed the
-  same odds. The sum itself, and what the meter draws, are only tested.
-- A miss leaves the wave zero in every cell of the cup, and multiplies all the rest by one real
-  number, so it keeps its shape. That the total is then 1 is only tested.
-- The wave is always zero inside walls, and rolls on this hole's green with the slit that's closed
-  now. Laying out that green, and that none of the wave turns up behind a wall, are only tested.
-- Only `m` measures. Measuring a wave that's been putted costs one stroke, and only that can finish a
-  hole. No other key and no timer changes any hole's score, even by leaving and coming back.
-- The clock doesn't move a wave that's paused, on the tee or in the hole. A paused wave stays as it
-  is until it's stepped, measured or given up, and only Space resumes it. Only `.` and `,` step
-  it, and a step or a tick is one moment of the solver.
-- A step back pauses a putt that's under way, at the wave that one moment of the solver turns into
-  the one that it had. It's refused just at moment 0, at the latest miss, and 100 moments behind the
-  furthest, and then the wave stays as it is. It never undoes a measurement, or changes a score, a
-  setting, the peak or the peak's moment. Which reason the screen gives, and for how long, is only
-  tested.
-- Stepping back and then forward by as many moments, within those limits, leaves exactly the same
-  wave, moment, peak and readings for the graph. That the screen is then the same is only tested.
-- The clock adds at most one moment for each event, and none while the view is told that the terminal
-  is still taking a frame. Telling it so is only tested.
-- Taking back a tick only puts the wave and the meter's history back by one moment, and never undoes
-  a measurement. That the view does so just when a key comes before the tick is painted is only tested.
-- A putt holds at most 101 earlier waves, about 20 MB, however long it runs.
-- The kept putt is always at your moment, and has exactly the wave of any putt with its settings
-  that's played to that moment without measuring. Its settings are the ones it was kept with, until
-  it's replaced or forgotten, or you go to a hole. Turning that wave into the lab's numbers and charts
-  is only tested.
-- The lab's keys change no score, and leave your putt as it was, except that `k` sends it back to the
-  tee. The green is only ever drawn with your putt.
-- When the picture shares out its rows or columns among the stretches of wall, barrier and green,
-  they stay in order and each gets at least one. Finding those stretches, that there's room for them
-  all, and drawing them are only tested.
+The proofs cover the game's rules, and what a key can't do. That each key does its job, and that the
+screen shows the result, are only tested. The proofs don't rule out a panic, and they trust the
+terminal library to report each key and each tick of the clock once.
 
-The proofs are about calls that return. They trust term_ui to report each key and tick once, and only
-say what a key can't do. That each key does its job is tested.
+**Measuring**
+- A measurement draws one of 10,000 tickets, and the odds at that instant say how many of them sink
+  the ball: 2,804 at 28.04%. The system's random numbers are trusted to make them equally likely.
+- Those odds are the probability in the cup, rounded to the nearest 0.01%, and the meter is given the
+  same odds. Adding up that probability is only tested.
+- A miss empties the cup, and scales all the rest of the wave by one number, so it keeps its shape.
+  That the total is then 1 is only tested.
+- Only `m` measures. Measuring a putt that's under way costs one stroke, and only that can finish a
+  hole. Nothing else changes any hole's score, not even leaving it and coming back.
+
+**Rolling and pausing**
+- The wave is always zero inside walls, and rolls on this hole's green, with its slits as they are
+  now. Laying out that green, and that none of the wave turns up behind a wall, are only tested.
+- The clock doesn't move a wave that's paused, on the tee or in the hole.
+- A paused wave stays as it is until you step it, measure it or give it up. Only Space resumes it,
+  only `.` and `,` step it, and a step is one moment.
+- The clock moves the wave one moment at a time, and waits while the terminal is busy with a frame.
+  Noticing that it's busy is only tested.
+- The game can take back the clock's latest moment, so that a key doesn't act on one that was never
+  drawn. That puts the wave and the meter back by just that moment, and never undoes a measurement.
+  That it happens at the right times is only tested.
+
+**Stepping back**
+- A step back takes a putt that's under way to the moment before, and pauses it there. It never undoes
+  a measurement, or changes a score, a setting, the peak or the peak's moment.
+- It's refused at moment 0, at the latest miss, and 100 moments behind the furthest that the putt has
+  reached, and nowhere else. The wave then stays as it is.
+- Stepping back and then forward by as many moments, within those limits, leaves exactly the same
+  wave, moment, peak and readings for the graph.
+- A putt remembers at most 101 earlier waves, however long it runs. That comes to about 20 MB, and as
+  much again for a kept putt.
+
+**The lab and the picture**
+- The kept putt is always at your moment. It has exactly the wave that you'd get by playing its
+  settings to that moment without measuring. Working out Beyond, the profiles and the graphs is only
+  tested.
+- Its settings stay as they were until you replace it, forget it or go to a hole.
+- The lab's keys leave your putt as it was, except that `k` sends it back to the tee. The green is
+  drawn from your putt, and never the kept one.
+- The picture gives each stretch of wall, barrier and green at least one row or column, in the right
+  order, if it finds room for them all. Finding the stretches, and the room, is only tested.
 
 ## What's checked as it runs
 Every moment, the total probability must still be within 1e-10 of 1, or the moment panics. What
@@ -118,7 +125,8 @@ check or uses a looser limit, and tested that a leak just over the limit sets it
 - That the kept putt steps back without being played again from the tee, which is what lets `,` keep
   up in a long putt.
 - That the aiming dots cover no wall or barrier, and that the grass is green in 256 colors.
-- That the odds are the same in any window, and that no number is cut short.
+- That the odds are the same in any window, and that a narrow one cuts no number short. The help and
+  the scorecard can still cover part of a number, as REVIEWS.md says.
 - The meter's number and bar, the scorecard and the keys.
 - That a slow or stalled terminal is sent every moment, and that the odds last sent are the ones
   that decide. A terminal that lags may still be showing older ones, so on a slow link, pause and let
