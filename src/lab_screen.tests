@@ -479,3 +479,48 @@ test "at any width, no number on the screen is cut short" {
     }
   }
 }
+
+fn peak(edit window: Window) -> Text {
+  (_, some(rest)) = window.look().text().cut_text(" peak ") else panic("the meter has no peak")
+  chance = rest.words().first() else panic("the peak is blank")
+  "{chance} at {number_after(edit window, "Peak at moment") else panic("the lab is closed")}"
+}
+
+// The meter peaked 11 moments ago.
+const past_the_open_cup = "l{up.repeat(4)}{putt(100)}"
+
+test "a miss forgets a later peak, and the peak then rises as usual" {
+  var window = after_keys("{past_the_open_cup}{back(20)}")
+  expect window.odds() == "48.28%" and peak(edit window) == "65.68% at 89"
+  Random.below.answer_next(9999)
+  window.press("m")
+  expect peak(edit window) == "48.28% at 80"
+
+  window.press(".".repeat(9))
+  expect window.odds() == "43.96%" and peak(edit window) == "48.28% at 80"
+  for moments in [6, 34] {
+    window.press(".".repeat(moments))
+    expect peak(edit window) == "50.36% at 95"
+  }
+}
+
+test "a miss keeps an earlier peak, and a hit keeps a later one" {
+  (moment, ticket, outcome, expected) = each(
+    (95, 9999, "Miss. You measured at 55.94%.", "65.68% at 89"),
+    (80, 0, "In the hole!", "65.68% at 89"),
+    (10, 9999, "Miss.", "0.00% at 0"),
+  )
+
+  Random.below.answer_next(ticket)
+  var window = after_keys("{past_the_open_cup}{back(100 - moment)}m")
+  expect shows(edit window, outcome) and peak(edit window) == expected
+}
+
+test "a miss brings back a peak that's older than the graph" {
+  var window = after_keys("l{"\x1b[D".repeat(8)}{up.repeat(4)}{putt(460)}")
+  expect peak(edit window) == "11.16% at 454"
+  Random.below.answer_next(9999)
+  window.press("{back(40)}m")
+  expect shows(edit window, "Miss. You measured at 2.79%.") and peak(edit window) == "10.95% at 204"
+  expect shows(edit window, "221 miss at 420  420")
+}
