@@ -359,6 +359,9 @@ pub fn Play.measure(edit self) {
     @ball.keeps_shape_of(old @ball, @lawn.value, is_inside: @phase is :sunk)
   }
 
+  // A miss leaves no peak from a moment that it has done away with.
+  claim if @is_under_way() { @history.peak_moment <= @history.moment }
+
   // The green, the settings, the moment and the peak stay as they were.
   claim @history.moment == old @history.moment and @history.peak == old @history.peak
   claim @history.peak_moment == old @history.peak_moment

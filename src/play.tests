@@ -147,6 +147,42 @@ test "after a miss at an earlier moment, the wave goes on from the miss" {
   expect returned.history.peak == near_the_cup().history.peak
 }
 
+type Moments = Int where 0 <= it <= 110
+
+// A putt goes on and then back by so many moments, and may then miss.
+data Detour { on: Moments, back: Moments, misses: Bool }
+
+type Detours = List<Detour> where it.size <= 4
+
+test "the peak is the first best reading of the moments that no miss has done away with" (
+  detours: Detours,
+) {
+  var play = Play.new(course.open_green, shot: Shot { strength: 9 })
+  var read_at: List<Int> = [0]  // What the meter read when each moment came.
+  play.roll()
+  for detour in [Detour { on: 80, back: 0, misses: false }] + detours {
+    for _ in 0..detour.on {
+      play.step()
+      if play.history.moment == read_at.size { read_at.push(play.chance()) }
+    }
+
+    // A tick that's taken back was never read.
+    play.roll()
+    play.tick()
+    play.undo_tick()
+
+    for _ in 0..detour.back { play.step_back() }
+    if detour.misses {
+      Random.below.answer_next(losing_ticket)
+      play.measure()
+      read_at.truncate(play.history.moment + 1)
+    }
+
+    expect play.history.peak == read_at.max()
+    expect play.history.peak_moment == read_at.find(play.history.peak)
+  }
+}
+
 test "a miss is recorded at its moment, and going back to the tee starts the count again" {
   var play = near_the_cup()
   chance = play.chance()
