@@ -1,9 +1,7 @@
 # Notes
 
 ## Open questions
-- Should `,` go back past a miss? For now it stops at the moment of the latest miss, and says why.
-  Going further would either undo the miss, against rules 3 and 12, or have to repeat it on the way
-  forward without a measurement. Putting again is free, and reaches the same moments.
+None.
 
 ## Rules that must always hold
 1. A measurement succeeds at exactly the odds on the meter.
@@ -23,6 +21,7 @@
     wave.
 12. Stepping back and then forward by as many moments leaves every reading as it was.
 13. Stepping back never changes a score.
+14. After a miss, the peak is never one from a moment that the miss has done away with.
 
 ## Other rules
 - The odds are rounded to 0.01% before they're shown or used, so 0.00% never hits and 100.00% never
@@ -33,7 +32,9 @@
 - The ball can't be measured or stepped on the tee, and the settings change only there.
 - A miss while the game is paused leaves it paused. A hit collapses the wave into the cup, and stops it.
 - Switching a slit sends the ball back to the tee.
-- The meter's peak is the best chance that the current putt has had.
+- The meter's peak is the best chance that the current putt has had. A miss forgets any moments after
+  it, so the peak becomes the best from moment 0 up to the miss, counting the odds that I measured at.
+  A hit leaves the peak alone.
 - Strokes on an unfinished hole are kept when I leave it, but its settings and slits are reset. A
   finished hole can be played again from no strokes, and the scorecard keeps the best.
 - Nothing is saved when the program ends.
@@ -60,8 +61,7 @@
 - At moment 0 the putt is still under way, so the settings stay locked.
 - A `,` that can go no further pauses the putt where it is. The words under the meter then say why
   until the wave next changes, and still tell of a miss or a closed slit.
-- The peak and its moment stay as they were. They do so even if I then miss at an earlier moment, and
-  the wave takes another course.
+- The peak and its moment stay as they were, unless I then miss.
 
 ## The lab's other rules
 - It starts closed, and stays open or closed from hole to hole. Opened partway through a putt, it

@@ -34,7 +34,8 @@ look shut and barriers can merge. The window never changes the odds.
 For a first experiment, press `4` and Space, and watch the fringes form. Then press `s` and Space.
 
 If the meter peaks before you can pause, step back to the peak with `,`. That's free, and goes up to
-100 moments behind the furthest that the putt has reached, but never past its start or a miss.
+100 moments behind the furthest that the putt has reached, but never past its start or a miss. If
+you miss there, the wave takes another course, so the meter forgets any later peak.
 
 The holes teach spreading, reflection, diffraction, two-slit interference, tunneling, resonant
 tunneling, band gaps, refraction and the harmonic oscillator. All of it comes from solving
@@ -68,6 +69,9 @@ terminal library to report each key and each tick of the clock once.
   same odds. Adding up that probability is only tested.
 - A miss empties the cup, and scales all the rest of the wave by one number, so it keeps its shape.
   That the total is then 1 is only tested.
+- After a miss, the peak's moment is never later than the miss, and the peak is at least as high as
+  any reading in the graph. A hit leaves the peak alone. That a miss leaves exactly the first best
+  reading since moment 0 is only tested.
 - Only `m` measures. Measuring a putt that's under way costs one stroke, and only that can finish a
   hole. Nothing else changes any hole's score, not even leaving it and coming back.
 

@@ -16,17 +16,21 @@ pub data Reading { chance: Odds, misses: Int = 0 }
 pub type History {
   // How many moments have passed since the tee.
   pub readonly moment: Int,
-  // The highest that `moment` has been, and what it was at the latest miss.
+  // The highest that `moment` has been since the latest miss, and what it was at that miss.
   pub readonly furthest: Int = 0,
   pub readonly missed_at: Int? = none,
-  // The best odds that the putt has had while it rolled, and the first moment that had them.
+  // The best odds up to the furthest moment, and the first moment that had them.
   pub readonly peak: Odds,
   pub readonly peak_moment: Int,
+  // The same up to this moment, which is what a miss would leave as the peak.
+  pub readonly best: Odds = 0,
+  pub readonly best_moment: Int = 0,
   // One for each of the latest moments, ending with this one.
   pub readonly readings: List<Reading>,
 }
   claim 0 <= @peak_moment <= @furthest and @readings.size == min(@moment + 1, span)
   claim 0 <= (@missed_at else 0) <= @moment <= @furthest <= @moment + reach
+  claim 0 <= @best_moment <= @moment and every reading in @readings { reading.chance <= @best }
 
 // No wave starts in the cup.
 pub fn History.new() -> History {
@@ -45,14 +49,25 @@ pub fn History.add_moment(edit self, chance: Odds) {
   @moment += 1
   @furthest = max(@furthest, @moment)
   if chance > @peak { (@peak, @peak_moment) = (chance, @moment) }
+  if chance > @best { (@best, @best_moment) = (chance, @moment) }
   if @readings.size == span { _ = @readings.remove(0) }
   @readings.push(Reading { chance })
 }
 
+// The wave takes another course from here, so this forgets any later moments.
 pub fn History.add_miss(edit self) {
-  claim identical(self, History { ..old self, missed_at: @moment, readings: @readings })
+  claim identical(self, History {
+    ..old self,
+    furthest: @moment,
+    missed_at: @moment,
+    peak: @best,
+    peak_moment: @best_moment,
+    readings: @readings,
+  })
 
+  @furthest = @moment
   @missed_at = @moment
+  (@peak, @peak_moment) = (@best, @best_moment)
   @readings[@readings.size - 1].misses += 1
 }
 
@@ -68,6 +83,8 @@ pub spec fn History.follows(self, earlier: History, chance: Odds) -> Bool {
     and @missed_at == earlier.missed_at
     and @furthest >= earlier.furthest
     and @peak >= max(earlier.peak, chance)
+    and @best == max(earlier.best, chance)
+    and @best_moment == if chance > earlier.best { @moment } else { earlier.best_moment }
 }
 
 // Returns none if the putt can go back from this moment.
@@ -85,6 +102,7 @@ pub fn History.go_back(edit self, earlier: History) {
   require @limit() is none, earlier.moment == @moment - 1
 
   @moment = earlier.moment
+  (@best, @best_moment) = (earlier.best, earlier.best_moment)
   @readings = earlier.readings
 }
 
@@ -148,6 +166,19 @@ test "going back keeps the peak, and brings back a reading that had left the gra
   expect (history.moment, history.peak, history.peak_moment) == (249, 900, 250)
   history.add_moment(900)
   expect history == latest
+}
+
+test "a miss leaves the first moment with the best reading so far, even one that's off the graph" {
+  var history = History.new()
+  for moment in 1..250 {
+    history.add_moment(if moment is 3 | 5 | 249 { 9 } else { 7 })
+  }
+
+  earlier = copy history
+  history.add_moment(900)
+  history.go_back(earlier)
+  history.add_miss()
+  expect (history.peak, history.peak_moment, history.furthest) == (9, 3, 249)
 }
 
 test "it goes back as far as the start, the latest miss or 100 moments, whichever is nearest" {

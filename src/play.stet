@@ -359,12 +359,21 @@ pub fn Play.measure(edit self) {
     @ball.keeps_shape_of(old @ball, @lawn.value, is_inside: @phase is :sunk)
   }
 
-  // A miss leaves no peak from a moment that it has done away with.
+  // A miss leaves no peak from a moment that it has done away with, and none that the graph tops.
   claim if @is_under_way() { @history.peak_moment <= @history.moment }
+  claim if @is_under_way() {
+    every reading in @history.readings { reading.chance <= @history.peak }
+  }
 
-  // The green, the settings, the moment and the peak stay as they were.
-  claim @history.moment == old @history.moment and @history.peak == old @history.peak
-  claim @history.peak_moment == old @history.peak_moment
+  // A miss's peak is the best reading up to this moment, and a hit leaves the peak alone.
+  claim if @is_under_way() {
+    @history.peak == old @history.best and @history.peak_moment == old @history.best_moment
+  } else {
+    identical(@history, old @history)
+  }
+
+  // The green, the settings and the moment stay as they were.
+  claim @history.moment == old @history.moment
   claim identical(self, Play {
     ..old self,
     ball: @ball,

@@ -141,10 +141,8 @@ test "after a miss at an earlier moment, the wave goes on from the miss" {
   for _ in 0..30 {
     returned.step()
     direct.step()
-    expect returned.ball == direct.ball and returned.history.readings == direct.history.readings
+    expect returned.ball == direct.ball and returned.history == direct.history
   }
-
-  expect returned.history.peak == near_the_cup().history.peak
 }
 
 type Moments = Int where 0 <= it <= 110
