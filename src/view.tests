@@ -251,6 +251,51 @@ test "a hit is judged against par, and playing again doesn't spoil the scorecard
   expect student.look().contains("1 finished         2        3  1 over par")
 }
 
+// Rolls the putt on until it has a chance, and then hits.
+fn Student.sink(edit self) {
+  @app.game.play.roll()
+  while @app.game.play.chance() == 0 { @app.game.play.tick() }
+  Random.below.answer_next(0)
+  @press("m")
+}
+
+// Opens the scorecard, and closes it again.
+fn Student.read_card(edit self) -> Text {
+  @press("c")
+  card = @look()
+  @press("c")
+  card
+}
+
+test "the scorecard shows a replay's strokes beside my best, until its hit" {
+  var student = Student.new()
+  student.sink()
+  for keys in ["1 mmm", "2", "1"] {
+    student.press(keys)
+    card = student.read_card()
+    expect card.contains("1. Open Green      2        1  3 so far")
+    expect card.contains("1 finished         2        1  1 under par")
+  }
+
+  expect student.look().contains("Strokes 3")
+  student.sink()
+  card = student.read_card()
+  expect card.contains("1. Open Green      2        1  a hole in one")
+    and not card.contains("so far")
+  student.press("1")
+  expect student.look().contains("Strokes 0")
+}
+
+test "Enter passes over a finished hole, even if its replay has strokes" {
+  var student = Student.new()
+  student.press("2")
+  student.sink()
+  student.press("2 m1")
+  student.sink()
+  student.press("\r")
+  expect student.look().contains("3. Narrow Gap")
+}
+
 test "q quits from the help and the scorecard too" {
   var student = Student.new()
   student.press(each("?", "c"))
