@@ -296,6 +296,41 @@ test "Enter passes over a finished hole, even if its replay has strokes" {
   expect student.look().contains("3. Narrow Gap")
 }
 
+type Outcome = leave | miss | hit
+
+// These go to one of the first two holes, and measure there once or not at all.
+data Visit { is_second: Bool, outcome: Outcome }
+
+type Visits = List<Visit> where it.size <= 8
+
+test "the scorecard shows each hole's best, and every stroke that its next hit will count" (
+  visits: Visits,
+) {
+  var student = Student.new(), spent = [0, 0], finishes: List<List<Int>> = [[], []]
+
+  // The first hole starts out finished, so that most runs have a replay.
+  for visit in [Visit { is_second: false, outcome: :hit }] + visits {
+    at = if visit.is_second { 1 } else { 0 }
+    student.press("{at + 1}")
+    if visit.outcome is not :leave { spent[at] += 1 }
+    if visit.outcome is :miss { student.press(" m") }
+    if visit.outcome is :hit {
+      student.sink()
+      expect student.look().contains("with {spent[at].with_noun("stroke", "strokes")}.")
+      finishes[at].push(replace(edit spent[at], 0))
+    }
+
+    card = student.read_card()
+    for index, hole in course.holes[..2] {
+      (_, some(rest)) = card.cut_text("│ {index + 1}. {hole.name}") else panic("it has no row")
+      row = rest.cut_text("│").0
+      expect row.words().get(1) == (finishes[index].min().map(best => "{best}") else "-")
+      expect row.contains(" {spent[index]} so far") == (spent[index] > 0)
+      expect row.contains("so far") == (spent[index] > 0)
+    }
+  }
+}
+
 test "q quits from the help and the scorecard too" {
   var student = Student.new()
   student.press(each("?", "c"))
