@@ -22,6 +22,7 @@ None.
 12. Stepping back and then forward by as many moments leaves every reading as it was.
 13. Stepping back never changes a score.
 14. After a miss, the peak is never one from a moment that the miss has done away with.
+15. The scorecard shows every stroke that will count toward my next hit on a hole.
 
 ## Other rules
 - The odds are rounded to 0.01% before they're shown or used, so 0.00% never hits and 100.00% never
@@ -35,8 +36,10 @@ None.
 - The meter's peak is the best chance that the current putt has had. A miss forgets any moments after
   it, so the peak becomes the best from moment 0 up to the miss, counting the odds that I measured at.
   A hit leaves the peak alone.
-- Strokes on an unfinished hole are kept when I leave it, but its settings and slits are reset. A
-  finished hole can be played again from no strokes, and the scorecard keeps the best.
+- Strokes on an unfinished hole are kept when I leave it, but its settings and slits are reset.
+- A finished hole's replay starts from no strokes, and keeps them in the same way until its hit. The
+  scorecard gives my best, with those strokes "so far" in place of the verdict. The total counts only
+  the bests, and the hole still counts as finished, for Enter too.
 - Nothing is saved when the program ends.
 - Time stands still behind the help and the scorecard.
 - A slow terminal slows the wave, and skips no moments.

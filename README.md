@@ -131,7 +131,8 @@ check or uses a looser limit, and tested that a leak just over the limit sets it
 - That the aiming dots cover no wall or barrier, and that the grass is green in 256 colors.
 - That the odds are the same in any window, and that a narrow one cuts no number short. The help and
   the scorecard can still cover part of a number, as REVIEWS.md says.
-- The meter's number and bar, the scorecard and the keys.
+- The meter's number and bar, and the keys.
+- That the scorecard gives each hole's best, and the strokes that its next hit will count.
 - That a slow or stalled terminal is sent every moment, and that the odds last sent are the ones
   that decide. A terminal that lags may still be showing older ones, so on a slow link, pause and let
   the picture stop before you measure.

@@ -2,7 +2,7 @@
 import extra/term_ui as ui
 import extra/tui { Style }
 import ./course
-import ./game { Game }
+import ./game { Game, Score }
 import ./labels
 
 pub fn verdict(strokes: Int, par: Int) -> Text {
@@ -21,6 +21,12 @@ fn against_par(over: Int) -> Text {
   if over == 0 { "even par" } else if over < 0 { "{-over} under par" } else { "{over} over par" }
 }
 
+// Strokes that the next hit will count take the place of a finished hole's verdict.
+fn remark_on(score: Score, par: Int) -> Text {
+  if score.spent > 0 { return "{score.spent} so far" }
+  score.best.map(best => verdict(best, par)) else ""
+}
+
 fn line(name: Str, par: Str, strokes: Str, remark: Str) -> Text {
   "{name.pad_end(16)}{par.pad_start(4)}{strokes.pad_start(9)}  {remark}"
 }
@@ -32,15 +38,12 @@ pub fn show(game: Game) {
   for index, hole in course.holes {
     name = "{index + 1}. {hole.name}"
     score = game.score(index)
+    fewest = score.best.map(best => "{best}") else "-"
+    labels.show(line(name, "{hole.par}", fewest, remark_on(score, hole.par)))
     if score.best is some(best) {
-      labels.show(line(name, "{hole.par}", "{best}", verdict(best, hole.par)))
       finished += 1
       par += hole.par
       strokes += best
-    } else {
-      labels.show(
-        line(name, "{hole.par}", "-", if score.spent > 0 { "{score.spent} so far" } else { "" })
-      )
     }
   }
 

@@ -246,8 +246,10 @@ test "a hit is judged against par, and playing again doesn't spoil the scorecard
   student.press("m")
   expect student.look().contains("That's a bogey, with 3 strokes.")
 
-  student.press("1 mc")
-  expect student.look().contains("1. Open Green      2        3  a bogey")
+  student.press("1")
+  expect student.read_card().contains("1. Open Green      2        3  a bogey")
+  student.press(" mc")
+  expect student.look().contains("1. Open Green      2        3  1 so far")
   expect student.look().contains("1 finished         2        3  1 over par")
 }
 
