@@ -480,6 +480,64 @@ test "at any width, no number on the screen is cut short" {
   }
 }
 
+// Returns a screen's rows, with any box and all that's in it blanked out.
+fn around_the_box(screen: Str) -> List<List<Char>> {
+  var rows = screen.lines().map(line => line.char_list()), xs = List<Int>(), ys = List<Int>()
+  for y, row in rows {
+    for x, character in row {
+      if character is '╭' | '╮' | '╰' | '╯' | '┃' { (xs, ys) = (xs + [x], ys + [y]) }
+    }
+  }
+
+  for y in (ys.min() else 0)..=(ys.max() else -1) {
+    for x in (xs.min() else 0)..=(xs.max() else -1) { rows[y][x] = ' ' }
+  }
+
+  rows
+}
+
+// Returns the row, the column and the text of each stretch of characters that could be a number or
+// a part of one.
+fn figures(screen: Str) -> List<(Int, Int, Text)> {
+  var found = List<(Int, Int, Text)>()
+  for y, row in around_the_box(screen) {
+    var text = ""
+    for x, character in row + [' '] {
+      if character.is_digit() or character is '.' | '%' | '-' | '°' {
+        text.push_char(character)
+      } else if not text.is_empty() {
+        found.push((y, x - text.char_count(), replace(edit text, "")))
+      }
+    }
+  }
+
+  found
+}
+
+// Opens a box, expects each number around it to be just as it was, and closes it with Esc.
+fn expect_whole_numbers_around(edit window: Window, key: Str) {
+  before = window.look()
+  window.press(key)
+  whole = figures(before.text())
+  expect figures(window.look().text()).filter(figure => not whole.has(figure)) == []
+
+  window.session.send_event(:key(:escape, :plain))
+  expect window.look().runs() == before.runs()
+}
+
+test "the help and the scorecard leave no part of 28.04% or 34.27% showing" {
+  var window = after_keys("l5{up.repeat(4)}{putt(73)}")
+  expect readings(edit window, "Mine") == "28.04% 34.27%"
+  for _ in 0..2 {
+    for size in [(98, 24), (80, 24), (80, 16)] {
+      window.session.resize(size)
+      for key in ["?", "c"] { expect_whole_numbers_around(edit window, key) }
+    }
+
+    window.press("l")
+  }
+}
+
 fn peak(edit window: Window) -> Text {
   (_, some(rest)) = window.look().text().cut_text(" peak ") else panic("the meter has no peak")
   chance = rest.words().first() else panic("the peak is blank")
