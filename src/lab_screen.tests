@@ -459,23 +459,33 @@ test "at 80 by 24 the hints and the help give the comma, and nothing is lost" {
 
 // Returns each stretch of characters that a number can be made of, if it has a digit.
 fn numbers_in(text: Str) -> List<Text> {
-  spaced = text.char_list().map(it => if it.is_digit() or it is '.' | '%' { "{it}" } else { " " })
+  characters = text.replace("%.", "%").char_list()  // That period ends a sentence.
+  spaced = characters.map(it => if it.is_digit() or it is '.' | '%' { "{it}" } else { " " })
   spaced.join("").words().filter(word => word.bytes.any(byte => byte.is_digit())).map(it => "{it}")
 }
 
-test "at any width, no number on the screen is cut short" {
-  var window = Window.new((80, 24), :true_color)
-  window.press("5{"\x1b[C".repeat(7)}{up.repeat(4)}k{putt(76)}")
+// The lab is open, and each part of the screen has a number of several digits.
+fn full_of_numbers() -> Window {
+  var window = after_keys("5{"\x1b[C".repeat(7)}{up.repeat(4)}k{putt(76)}")
   for _ in 0..123 { Random.below.answer_next(9999) }
-  window.press("{"m".repeat(122)}.m{each("", "l", "lc")}")
-  whole = Set.of(numbers_in(window.look().text()))
-  for columns in 1..80 {
-    window.session.resize((columns, 24))
-    screen = window.look().text()
+  window.press("{"m".repeat(122)}.m")
+  window
+}
 
-    // The profiles' scale depends on how deep their strips are.
-    for line in screen.lines() {
-      expect whole.has_all(Set.of(numbers_in(line.cut_text("└").0)))
+test "at any width, even with too few rows, no number on the screen is cut short" {
+  set_time_limit(120s)
+  var window = full_of_numbers()
+  window.press(each("", "l", "c", "lc", "?"))
+  whole = Set.of(numbers_in(window.look().text()))
+  for rows in [24, 5, 4, 3, 2, 1] {
+    for columns in 1..80 {
+      window.session.resize((columns, rows))
+      screen = window.look().text()
+
+      // The profiles' scale depends on how deep their strips are.
+      for line in screen.lines() {
+        expect numbers_in(line.cut_text("└").0).filter(number => not whole.has(number)) == []
+      }
     }
   }
 }
@@ -535,6 +545,22 @@ test "the help and the scorecard leave no part of 28.04% or 34.27% showing" {
     }
 
     window.press("l")
+  }
+}
+
+type Sizes = List<(u8, u8)> where it.size <= 8
+
+test "in any window, each number behind either box is whole or hidden, until the box closes" (
+  sizes: Sizes,
+) {
+  set_time_limit(120s)
+  var window = full_of_numbers()
+  for (columns, rows) in sizes {
+    window.session.resize((columns, rows / 4))
+    for _ in 0..2 {
+      for key in ["?", "c"] { expect_whole_numbers_around(edit window, key) }
+      window.press("l")
+    }
   }
 }
 
