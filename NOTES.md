@@ -23,6 +23,7 @@ None.
 13. Stepping back never changes a score.
 14. After a miss, the peak is never one from a moment that the miss has done away with.
 15. The scorecard shows every stroke that will count toward my next hit on a hole.
+16. No part of the screen shows part of a number, whatever is open.
 
 ## Other rules
 - The odds are rounded to 0.01% before they're shown or used, so 0.00% never hits and 100.00% never
@@ -41,7 +42,7 @@ None.
   scorecard gives my best, with those strokes "so far" in place of the verdict. The total counts only
   the bests, and the hole still counts as finished, for Enter too.
 - Nothing is saved when the program ends.
-- Time stands still behind the help and the scorecard.
+- The help and the scorecard hide all the rest of the screen, and time stands still behind them.
 - A slow terminal slows the wave, and skips no moments.
 - From 80 by 16 up, with any number of colors, an opening has wall on both sides, and barriers have
   at least one character of green between them. Equal barriers are drawn equally thick, and equal
@@ -52,8 +53,7 @@ None.
 - In 256 colors the grass is green, and a dip's rings are a lighter green.
 - While a slit is closed, the words under the meter say which, in place of the start of the note.
 - Stripes that are too fine for the window aren't smoothed, so they can look wider than they are.
-- A narrow window leaves out the meter's bar, then its peak and then its words, and never shows part
-  of a number. Nor does any other part of the screen.
+- A narrow window leaves out the meter's bar, then its peak and then its words.
 - Brightness is relative to the wave as it is now, so colors from two moments can't be compared.
 
 ## Stepping back

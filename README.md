@@ -129,8 +129,8 @@ check or uses a looser limit, and tested that a leak just over the limit sets it
 - That the kept putt steps back without being played again from the tee, which is what lets `,` keep
   up in a long putt.
 - That the aiming dots cover no wall or barrier, and that the grass is green in 256 colors.
-- That the odds are the same in any window, and that a narrow one cuts no number short. The help and
-  the scorecard can still cover part of a number, as REVIEWS.md says.
+- That the odds are the same in any window.
+- That no number is cut short by a narrow or short window, the help or the scorecard.
 - The meter's number and bar, and the keys.
 - That the scorecard gives each hole's best, and the strokes that its next hit will count.
 - That a slow or stalled terminal is sent every moment, and that the odds last sent are the ones

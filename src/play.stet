@@ -155,6 +155,8 @@ pub fn Play.adjust(edit self, adjustment: Adjustment) {
 
 // Gives up this putt, and keeps its settings.
 pub fn Play.return_to_tee(edit self) {
+  claim @has_settings_of(old self)
+
   if @phase is :sunk { return }
   @ball = Wave.new(@shot.packet(@hole.tee), @lawn.value)
   @phase = :aiming
@@ -195,6 +197,7 @@ pub fn Play.pause(edit self) {
 
 // Lets a moment pass on the clock.
 pub fn Play.tick(edit self) {
+  claim @has_settings_of(old self)
   claim if old @phase is not :rolling { identical(self, old self) }
   claim if old @phase is :rolling {
     @phase is :rolling

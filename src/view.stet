@@ -39,7 +39,7 @@ pub type App {
   ticked_at: Duration? = none,
 }
 
-// A page that covers the green. Time stands still behind it.
+// A page that hides the game. Time stands still behind it.
 type Sheet = help | scorecard
 
 pub fn App.new() -> App { App { game: Game.new() } }
@@ -110,6 +110,12 @@ pub fn show(edit app: App, support: ColorSupport, is_painting: Bool) {
   // This does nothing unless one of those handlers has changed the moment.
   app.game.lab.follow(app.game.play.history.moment)
 
+  // A sheet has the screen to itself, since its edge could cut through any number behind it.
+  if app.sheet is none { ui.with_size((_, rows) => show_hole(app, support, rows)) }
+  show_sheet(edit app)
+}
+
+fn show_hole(app: App, support: ColorSupport, rows: Int) {
   play = app.game.play
   header(play, app.game.index)
   ui.canvas((edit frame) => {
@@ -121,10 +127,12 @@ pub fn show(edit app: App, support: ColorSupport, is_painting: Bool) {
   })
 
   meter.show(play.chance(), play.history.peak)
+
+  // If the meter is the last row, term_ui would mark any more with an ellipsis, over its number.
+  if rows <= 2 { return }
   ui.column(height: :fixed(2), () => commentary(play))
   slit_hint: List<Text> = if play.can_switch_slit() { ["s slits"] } else { [] }
   key_hints(phase_hints(play.phase) + slit_hint + ["l lab", "1-9 hole", "? help", "q quit"])
-  show_sheet(edit app)
 }
 
 // term_ui can deliver a tick that it won't paint before the next key, which would then measure at
