@@ -564,6 +564,17 @@ test "in any window, each number behind either box is whole or hidden, until the
   }
 }
 
+test "hole 3's note agrees with the lab, where spread 5 gets through better than 3 or 9" {
+  (keys, beyond) = each(("---", "48.28%"), ("-", "58.21%"), ("+++", "45.70%"))
+  var window = after_keys("l3{keys}{putt(150)}")
+  expect readings(edit window, "Mine")?.ends_with(" {beyond}") == true
+  for words in ["diffraction", "harder putt", "too wide for the gap", "so tight it spreads"] {
+    expect shows(edit window, words)
+  }
+
+  expect not shows(edit window, "fits through better")
+}
+
 fn peak(edit window: Window) -> Text {
   (_, some(rest)) = window.look().text().cut_text(" peak ") else panic("the meter has no peak")
   chance = rest.words().first() else panic("the peak is blank")
