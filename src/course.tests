@@ -69,6 +69,39 @@ test "Narrow Gap: a harder putt and a tighter ball both help" {
   expect peak(narrow_gap, Shot { strength: 9, spread: 9 }) < 0.7 * best
 }
 
+// Rolls a putt at the gap until its middle would be so many cells from the tee. A moment is half a
+// unit of time.
+fn at_the_gap(shot: Shot, cells: F64) -> Wave {
+  rolled(narrow_gap, shot, (cells / shot.velocity().x * 2.0).to_int() else panic("it has no speed"))
+}
+
+test "Narrow Gap: a ball can be too tight at any strength, and too wide from strength 3 up" {
+  strength = each(1..=9)
+  through = List.filled_by(7, wider => {
+    share_beyond(at_the_gap(Shot { strength, spread: 3 + wider }, 90.0), 66)
+  })
+
+  best = through.max() else panic("there are seven")
+  expect through[0] < 0.95 * best
+  if strength >= 3 { expect through[6] < 0.95 * best }
+}
+
+test "Narrow Gap: at any spread, a harder putt fans out less behind the gap" {
+  spread = each(3..=9)
+  widths = [1, 3, 5, 7, 9].map(strength => {
+    rows = at_the_gap(Shot { strength, spread }, 60.0).rows_from(66)
+    var squares = 0.0, total = 0.0
+    for row, probability in rows {
+      squares += probability * (F64(row) - 39.5).powi(2)
+      total += probability
+    }
+
+    squares / total
+  })
+
+  for at in 1..widths.size { expect widths[at] < widths[at - 1] }
+}
+
 // Returns the rows in which a column isn't wall.
 fn open_rows(lawn: Green, column: Int) -> List<Int> {
   List
