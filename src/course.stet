@@ -62,8 +62,8 @@ pub const bank_shot = Hole {
 pub const narrow_gap = Hole {
   name: "Narrow Gap",
   par: 3,
-  note: "A wave fans out behind a gap: diffraction. A harder putt has a shorter wavelength and "
-    + "fans out less, and a tighter ball fits through better.",
+  note: "A gap fans a wave out: diffraction. A harder putt's shorter waves fan out less. "
+    + "A ball can be too wide for the gap, or so tight it spreads before it gets there.",
   cup: circle(102.0, 40.0, 12.0),
   features: [:wall(rectangle(62.0, 0.0, 66.0, 34.0)), :wall(rectangle(62.0, 46.0, 66.0, 80.0))],
 }

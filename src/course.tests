@@ -63,7 +63,7 @@ test "Open Green: the tightest ball spreads too fast" {
 
 test "Bank Shot: the straight putt is blocked" { expect peak(bank_shot, Shot {}) < 0.1 }
 
-test "Narrow Gap: a harder putt and a tighter ball both help" {
+test "Narrow Gap: a hard putt at spread 4 beats a softer one and a wider one" {
   best = peak(narrow_gap, Shot { strength: 9, spread: 4 })
   expect peak(narrow_gap, Shot { strength: 5, spread: 4 }) < 0.7 * best
   expect peak(narrow_gap, Shot { strength: 9, spread: 9 }) < 0.7 * best
