@@ -57,3 +57,13 @@ test "in 256 colors, the rings show away from the ball on the tee of holes 8 and
   bands.dedup()
   expect bands.size >= 4 and bands.all(color => color == rgb(0, 95, 0) or color == rgb(0, 135, 0))
 }
+
+test "in 256 colors, the rings are hidden just where the wave is bright enough to tint grass" {
+  for glow in 0..=brightest {
+    [grass, ring] = [Surface.grass, :contour].map(surface => {
+      sent_in_256_colors(Pixel { surface, glow })
+    }) else panic("two surfaces")
+
+    expect ring == if grass == rgb(0, 95, 0) { rgb(0, 135, 0) } else { grass }
+  }
+}
