@@ -50,7 +50,8 @@ None.
   true place, and for that hole 6's picture is a column narrower than the others' in 17 rows.
   Beside the lab the green is narrower, and an edge may be up to two characters from its place.
 - The aiming dots pass behind walls and barriers.
-- In 256 colors the grass is green, and a dip's rings are a lighter green.
+- In 256 colors the grass is green, and a dip's rings are a lighter green. Wherever the wave is bright
+  enough to tint plain grass, it hides the rings.
 - While a slit is closed, the words under the meter say which, in place of the start of the note.
 - Stripes that are too fine for the window aren't smoothed, so they can look wider than they are.
 - A narrow window leaves out the meter's bar, then its peak and then its words.

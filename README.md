@@ -128,7 +128,8 @@ check or uses a looser limit, and tested that a leak just over the limit sets it
   as they're read off the screen.
 - That the kept putt steps back without being played again from the tee, which is what lets `,` keep
   up in a long putt.
-- That the aiming dots cover no wall or barrier, and that the grass is green in 256 colors.
+- That the aiming dots cover no wall or barrier, and that in 256 colors the grass is green and the
+  wave hides a dip's rings.
 - That the odds are the same in any window.
 - That no number is cut short by a narrow or short window, the help or the scorecard.
 - The meter's number and bar, and the keys.

@@ -67,10 +67,16 @@ table least_green(surface: Surface, support: ColorSupport) -> Int {
 
 fn Rgb.with_green_from(self, least: Int) -> Rgb { rgb(@red, max(@green, least), @blue) }
 
+// The faintest wave that changes the color of plain grass, in 256 colors.
+const faintest_tint = 3
+
 fn Pixel.color(self, support: ColorSupport) -> tui.Color {
-  unlit = surface_color(@surface)
-  shown = match @surface {
-    :grass | :contour | :cup => lit(unlit, @glow).with_green_from(least_green(@surface, support))
+  // In 256 colors a ring's lighter green would show through the wave, and look like a fringe.
+  hides_ring = support is :ansi256 and @surface is :contour and @glow >= faintest_tint
+  surface = if hides_ring { Surface.grass } else { @surface }
+  unlit = surface_color(surface)
+  shown = match surface {
+    :grass | :contour | :cup => lit(unlit, @glow).with_green_from(least_green(surface, support))
     // These have to stay recognizable under the wave.
     :rim | :barrier => unlit.toward(rgb(255, 255, 255), @glow, 3 * brightest)
     :wall | :aim => unlit

@@ -25,9 +25,10 @@ test "in 256 colors the grass is green, and its rings are a lighter green" {
 test "in 256 colors even a faint wave shows on the grass, and never darkens or grays it" {
   surface = each(Surface.grass, :contour)
   unlit = sent_in_256_colors(Pixel { surface, glow: 0 })
+  plain = sent_in_256_colors(Pixel { surface: :grass, glow: 0 })
   for glow in 3..=brightest {
     shown = sent_in_256_colors(Pixel { surface, glow })
-    expect shown != unlit and shown.green >= unlit.green
+    expect shown != unlit and shown.green >= plain.green
   }
 }
 
