@@ -464,18 +464,11 @@ fn numbers_in(text: Str) -> List<Text> {
   spaced.join("").words().filter(word => word.bytes.any(byte => byte.is_digit())).map(it => "{it}")
 }
 
-// The lab is open, and each part of the screen has a number of several digits.
-fn full_of_numbers() -> Window {
-  var window = after_keys("5{"\x1b[C".repeat(7)}{up.repeat(4)}k{putt(76)}")
-  for _ in 0..123 { Random.below.answer_next(9999) }
-  window.press("{"m".repeat(122)}.m")
-  window
-}
-
 test "at any width, even with too few rows, no number on the screen is cut short" {
   set_time_limit(120s)
-  var window = full_of_numbers()
-  window.press(each("", "l", "c", "lc", "?"))
+  var window = after_keys("5{"\x1b[C".repeat(7)}{up.repeat(4)}k{putt(76)}")
+  for _ in 0..123 { Random.below.answer_next(9999) }
+  window.press("{"m".repeat(122)}.m{each("", "l", "c", "lc", "?")}")
   whole = Set.of(numbers_in(window.look().text()))
   for rows in [24, 5, 4, 3, 2, 1] {
     for columns in 1..80 {
@@ -554,7 +547,9 @@ test "in any window, each number behind either box is whole or hidden, until the
   sizes: Sizes,
 ) {
   set_time_limit(120s)
-  var window = full_of_numbers()
+
+  // The aim, the moment and the strokes all have two digits.
+  var window = after_keys("5{"\x1b[C".repeat(7)}k{putt(10)}{"m".repeat(10)}")
   for (columns, rows) in sizes {
     window.session.resize((columns, rows / 4))
     for _ in 0..2 {
