@@ -54,7 +54,8 @@ None.
   enough to tint plain grass, it hides the rings.
 - While a slit is closed, the words under the meter say which, in place of the start of the note.
 - Stripes that are too fine for the window aren't smoothed, so they can look wider than they are.
-- A narrow window leaves out the meter's bar, then its peak and then its words.
+- A narrow window leaves out the meter's bar, then its peak and then its words. Below 43 columns
+  the scorecard's rows lose words from the right, so it may not have room for the strokes so far.
 - Brightness is relative to the wave as it is now, so colors from two moments can't be compared.
 
 ## Stepping back
