@@ -1,65 +1,36 @@
 // These use the lab as a student would. They only press keys and read the screen.
 import colors { ColorSupport }
-import ./windows { Window }
-
-const up = "\x1b[A"
-
-// Returns the keys that putt, and pause so many moments later.
-fn putt(moments: Int) -> Text { "  {".".repeat(moments)}" }
-
-fn after_keys(keys: Str, support: ColorSupport = :true_color) -> Window {
-  var window = Window.new((80, 24), support)
-  window.press(keys)
-  window
-}
-
-fn shows(edit window: Window, words: Str) -> Bool { window.look().text().contains(words) }
-
-fn number_after(edit window: Window, label: Str) -> Int? {
-  screen = window.look().text()
-  rest = try screen.cut_text(label).1
-  (try rest.words().first()).to_int()
-}
-
-// Returns the chance in the cup and Beyond, from the row of the lab's table that has this name.
-fn readings(edit window: Window, name: Str) -> Text? {
-  for line in window.look().text().lines() {
-    if line.words().list().last_items(3) is [first, in_cup, beyond]
-        and first == name
-        and in_cup.ends_with("%") {
-      return "{in_cup} {beyond}"
-    }
-  }
-
-  none
+import ./helpers {
+  Window, back, enter, forward, hit_next, left, losing_ticket, miss_next, putt, right, strength_9,
+  tick, up, winning_ticket, word_after,
 }
 
 test "l opens and closes the lab, which starts closed, and play goes on while it's open" {
-  var window = after_keys("")
-  closed = window.look().text()
+  var window = Window.new()
+  closed = window.text()
   expect not closed.contains("Beyond")
   window.press("ll")
-  expect window.look().text() == closed
+  expect window.text() == closed
 
   window.press("l ")
   for moment in 1..=3 {
-    window.session.advance(33ms)
-    expect number_after(edit window, "Moment") == moment
+    window.session.advance(tick)
+    expect window.number_after("Moment") == moment
   }
 }
 
 test "on each tee the moment is 0, nothing is beyond, and the line is behind the last wall" {
-  var window = after_keys("l")
+  var window = Window.after("l")
   for index, line in [80, 78, 66, 64, 70, 71, 94, 80, 80] {
     window.press("{index + 1}")
-    expect number_after(edit window, "Moment") == 0
-    expect readings(edit window, "Mine") == "0.00% 0.00%"
-    expect number_after(edit window, "Line at") == line
+    expect window.number_after("Moment") == 0
+    expect window.readings("Mine") == "0.00% 0.00%"
+    expect window.number_after("Line at") == line
   }
 }
 
 test "the line moves a cell at a time and stops at the rails, and nothing else changes" {
-  var window = after_keys("{up.repeat(4)}{putt(54)}")
+  var window = Window.after("{strength_9}{putt(54)}")
   for (keys, line, beyond) in [
     ("l", 80, "52.17%"),
     ("[", 79, "58.46%"),
@@ -68,44 +39,44 @@ test "the line moves a cell at a time and stops at the rails, and nothing else c
     ("]".repeat(170), 158, "0.00%"),
   ] {
     window.press(keys)
-    expect number_after(edit window, "Line at") == line
-    expect readings(edit window, "Mine") == "0.05% {beyond}" and window.odds() == "0.05%"
-    expect number_after(edit window, "Moment") == 54 and shows(edit window, "Strokes 0")
+    expect window.number_after("Line at") == line
+    expect window.readings("Mine") == "0.05% {beyond}" and window.odds() == "0.05%"
+    expect window.number_after("Moment") == 54 and window.shows("Strokes 0")
   }
 }
 
 test "[ and ] open the lab as they move the line" {
   (key, line) = each(("[", 79), ("]", 81))
-  var window = after_keys(key)
-  expect number_after(edit window, "Line at") == line
+  var window = Window.after(key)
+  expect window.number_after("Line at") == line
 }
 
 test "r and s restart the moment and leave the line, and going to a hole resets it" {
-  var window = after_keys("4]]{putt(5)}{each("r", "s")}")
-  expect number_after(edit window, "Moment") == 0 and number_after(edit window, "Line at") == 66
+  var window = Window.after("4]]{putt(5)}{each("r", "s")}")
+  expect window.number_after("Moment") == 0 and window.number_after("Line at") == 66
   window.press("4")
-  expect number_after(edit window, "Line at") == 64
+  expect window.number_after("Line at") == 64
 }
 
 // Two slits are kept, and mine has the upper one closed.
-const one_slit_against_two = "4{up.repeat(4)}++ks{putt(88)}"
+const one_slit_against_two = "4{strength_9}++ks{putt(88)}"
 
 // Strength 7 is kept, and mine is 9.
 const off_resonance = "6{up}{up}++k{up}{up}{putt(98)}"
 
 // Both putts are the same, and most of what has tunneled is in the cup.
-const in_the_tunnel_cup = "5{up.repeat(4)}k{putt(76)}"
+const in_the_tunnel_cup = "5{strength_9}k{putt(76)}"
 
 test "one slit against two, with color or without, at 80 by 24 and 80 by 16, until x" {
-  var window = after_keys(one_slit_against_two, each(ColorSupport.true_color, :no_color))
+  var window = Window.after(one_slit_against_two, each(ColorSupport.true_color, :no_color))
   for rows in [24, 16, 24] {
     window.session.resize((80, rows))
-    expect shows(edit window, "The upper slit is closed.") and window.odds() == "10.92%"
-    expect number_after(edit window, "Moment") == 88
-    expect readings(edit window, "Mine") == "10.92% 27.48%"
-    expect readings(edit window, "Kept") == "21.08% 55.24%"
+    expect window.shows("The upper slit is closed.") and window.odds() == "10.92%"
+    expect window.number_after("Moment") == 88
+    expect window.readings("Mine") == "10.92% 27.48%"
+    expect window.readings("Kept") == "21.08% 55.24%"
     for words in ["aim 0°", "strength 9, spread 8", "both slits open"] {
-      expect shows(edit window, words)
+      expect window.shows(words)
     }
 
     [opening] = window.openings() else panic("just one slit is open")
@@ -113,50 +84,50 @@ test "one slit against two, with color or without, at 80 by 24 and 80 by 16, unt
   }
 
   window.press("x")
-  expect not shows(edit window, "Kept") and shows(edit window, "Paused")
-  expect number_after(edit window, "Moment") == 88 and window.odds() == "10.92%"
+  expect not window.shows("Kept") and window.shows("Paused")
+  expect window.number_after("Moment") == 88 and window.odds() == "10.92%"
 }
 
 test "strength 9 against 7, at two lines, and what r and 6 leave" {
-  var window = after_keys(off_resonance)
-  expect readings(edit window, "Mine") == "3.17% 24.79%"
-  expect shows(edit window, "peak  18.46%") and number_after(edit window, "Peak at moment") == 75
-  expect readings(edit window, "Kept") == "44.20% 71.16%"
-  expect shows(edit window, "strength 7, spread 8")
+  var window = Window.after(off_resonance)
+  expect window.readings("Mine") == "3.17% 24.79%"
+  expect window.shows("peak  18.46%") and window.number_after("Peak at moment") == 75
+  expect window.readings("Kept") == "44.20% 71.16%"
+  expect window.shows("strength 7, spread 8")
 
   window.press("]".repeat(29))
-  expect readings(edit window, "Mine") == "3.17% 24.64%"
-  expect readings(edit window, "Kept") == "44.20% 36.13%"
+  expect window.readings("Mine") == "3.17% 24.64%"
+  expect window.readings("Kept") == "44.20% 36.13%"
 
   window.press("r")
-  expect number_after(edit window, "Moment") == 0 and number_after(edit window, "Line at") == 100
-  expect readings(edit window, "Kept") == "0.00% 0.00%"
+  expect window.number_after("Moment") == 0 and window.number_after("Line at") == 100
+  expect window.readings("Kept") == "0.00% 0.00%"
 
   window.press("6")
-  expect number_after(edit window, "Line at") == 71 and not shows(edit window, "Kept")
+  expect window.number_after("Line at") == 71 and not window.shows("Kept")
 }
 
 test "a miss collapses my wave, and the kept putt rolls on unmeasured" {
-  var window = after_keys(in_the_tunnel_cup)
-  for name in ["Mine", "Kept"] { expect readings(edit window, name) == "27.22% 34.27%" }
-  Random.below.answer_next(9999)
+  var window = Window.after(in_the_tunnel_cup)
+  for name in ["Mine", "Kept"] { expect window.readings(name) == "27.22% 34.27%" }
+  miss_next()
   window.press("m")
-  expect shows(edit window, "Strokes 1") and readings(edit window, "Mine") == "0.00% 9.69%"
-  expect readings(edit window, "Kept") == "27.22% 34.27%"
+  expect window.shows("Strokes 1") and window.readings("Mine") == "0.00% 9.69%"
+  expect window.readings("Kept") == "27.22% 34.27%"
 
-  window.press(".".repeat(10))
-  expect shows(edit window, "Mine   0.97%") and shows(edit window, "Kept  15.86%")
-  expect shows(edit window, "peak  28.04%") and number_after(edit window, "Peak at moment") == 73
+  window.press(forward(10))
+  expect window.shows("Mine   0.97%") and window.shows("Kept  15.86%")
+  expect window.shows("peak  28.04%") and window.number_after("Peak at moment") == 73
 }
 
 test "after a hit both putts stop, and k does nothing, not even open the lab" {
-  var window = after_keys(in_the_tunnel_cup)
-  Random.below.answer_next(0)
+  var window = Window.after(in_the_tunnel_cup)
+  hit_next()
   window.press("m. .")
   window.session.advance(1s)
-  expect readings(edit window, "Mine") == "100.00% 100.00%"
-  expect readings(edit window, "Kept") == "27.22% 34.27%"
-  expect number_after(edit window, "Moment") == 76
+  expect window.readings("Mine") == "100.00% 100.00%"
+  expect window.readings("Kept") == "27.22% 34.27%"
+  expect window.number_after("Moment") == 76
 
   for _ in 0..2 {
     before = window.look().runs()
@@ -167,23 +138,23 @@ test "after a hit both putts stop, and k does nothing, not even open the lab" {
 }
 
 test "k goes back to the tee with my strokes, and replaces the putt that was kept" {
-  var window = after_keys("4k{up}ss\x1b[C{putt(3)}mlk")
-  expect number_after(edit window, "Moment") == 0 and shows(edit window, "Space putt")
+  var window = Window.after("4k{up}ss{right}{putt(3)}mlk")
+  expect window.number_after("Moment") == 0 and window.shows("Space putt")
   for words in ["Strokes 1", "aim -2°", "strength 6, spread 6", "lower slit closed"] {
-    expect shows(edit window, words)
+    expect window.shows(words)
   }
 }
 
 test "a lab that's opened partway shows just what it would have" {
-  play = "{putt(70)}m{".".repeat(10)}"
-  for _ in 0..2 { Random.below.answer_next(9999) }
-  var open = after_keys("5{up.repeat(4)}k+{play}"), closed = after_keys("5{up.repeat(4)}kl+{play}l")
+  play = "{putt(70)}m{forward(10)}"
+  miss_next(times: 2)
+  var open = Window.after("5{strength_9}k+{play}"), closed = Window.after("5{strength_9}kl+{play}l")
   expect closed.look().runs() == open.look().runs()
 }
 
 // Returns the length of each of a putt's bars, from the top, in eighths of a character.
 fn bars(edit window: Window, name: Str) -> List<Int> {
-  rows = window.look().text().lines()
+  rows = window.text().lines()
   heading = rows.find_where(row => row.contains("▼")) else panic("there's no arrow")
   axis = rows[heading].cut_text(name).0.char_count() - 1
   blocks = "▏▎▍▌▋▊▉█".char_list()
@@ -208,7 +179,7 @@ fn count_humps(take lengths: List<Int>) -> Int {
 }
 
 test "two slits' profile has three humps, and one slit's has one, with color or without" {
-  var window = after_keys(one_slit_against_two, each(ColorSupport.true_color, :no_color))
+  var window = Window.after(one_slit_against_two, each(ColorSupport.true_color, :no_color))
   (mine, kept) = (bars(edit window, "Mine"), bars(edit window, "Kept"))
   expect mine.size == 16 and kept.size == 16 and window.plan().size == 2 * 16
   expect count_humps(kept) == 3 and kept[8] == kept.max()
@@ -218,8 +189,8 @@ test "two slits' profile has three humps, and one slit's has one, with color or 
 }
 
 test "read by their labeled scale, each putt's bars add up to its Beyond" {
-  var window = after_keys(one_slit_against_two)
-  expect shows(edit window, "└───10%└───10%")
+  var window = Window.after(one_slit_against_two)
+  expect window.shows("└───10%└───10%")
   for (name, beyond) in [("Mine", 2748), ("Kept", 5524)] {
     // Six characters are 10%, and each of the 16 bars is rounded to an eighth of one.
     expect (bars(edit window, name).sum() * 1000 - beyond * 48).abs() <= 8 * 1000
@@ -227,9 +198,9 @@ test "read by their labeled scale, each putt's bars add up to its Beyond" {
 }
 
 test "in any window the bars are level with the green's rows" {
-  var window = after_keys(one_slit_against_two, :no_color)
+  var window = Window.after(one_slit_against_two, :no_color)
   window.session.resize(each((80, 16), (80, 24), (80, 60), (200, 20), (240, 70)))
-  rows = window.look().text().lines()
+  rows = window.text().lines()
   beside = rows[1..rows.size - 4]
   left_rail = beside.filter_map(row => row.char_list().find('█')).min()
   for row in beside {
@@ -242,7 +213,7 @@ data Graph { scale: Text, heights: List<Int>, axis: Text }
 
 // The window has to be 80 columns wide.
 fn graph(edit window: Window, name: Str) -> Graph {
-  rows = window.look().text().lines().map(line => line.pad_end(80).char_list())
+  rows = window.text().lines().map(line => line.pad_end(80).char_list())
   panel = rows.map(row => row[60..].map(character => "{character}").join(""))
   title = panel.find_where(row => row.starts_with("{name} in cup, ")) else panic("it has no graph")
   scale = panel[title].words().last() else panic("it has no scale")
@@ -257,9 +228,9 @@ fn graph(edit window: Window, name: Str) -> Graph {
 }
 
 test "strength 7's graph rises over twice as high as 9's, on one scale, until r restarts them" {
-  var window = after_keys(off_resonance, each(ColorSupport.true_color, :no_color))
+  var window = Window.after(off_resonance, each(ColorSupport.true_color, :no_color))
   (mine, kept) = (graph(edit window, "Mine"), graph(edit window, "Kept"))
-  expect mine.scale == "0-50%" and kept.scale == "0-50%" and shows(edit window, "moments")
+  expect mine.scale == "0-50%" and kept.scale == "0-50%" and window.shows("moments")
 
   // Three rows are 50%, so these are 18.46% at moment 75 and 44.20% at 98.
   expect mine.heights.max() == 9 and mine.heights[7] == 9
@@ -271,151 +242,149 @@ test "strength 7's graph rises over twice as high as 9's, on one scale, until r 
 }
 
 test "my graph marks each miss, and they move left once it holds 200 moments" {
-  var window = after_keys(in_the_tunnel_cup)
-  for _ in 0..3 { Random.below.answer_next(9999) }
-  window.press("m{".".repeat(10)}")
+  var window = Window.after(in_the_tunnel_cup)
+  miss_next(times: 3)
+  window.press("m{forward(10)}")
   expect graph(edit window, "Mine").axis == "───────x────────────"
   expect graph(edit window, "Kept").axis == "────────────────────"
-  expect shows(edit window, "0   miss at 76   199")
+  expect window.shows("0   miss at 76   199")
 
   window.press("m.m")
   expect graph(edit window, "Mine").axis == "───────x2───────────"
-  window.press(".".repeat(188))
+  window.press(forward(188))
   expect graph(edit window, "Mine").axis == "x2──────────────────"
   window.press(".")
   expect graph(edit window, "Mine").axis == "xx──────────────────"
-  expect shows(edit window, "77  miss at 87   276")
+  expect window.shows("77  miss at 87   276")
 }
 
-fn back(moments: Int) -> Text { ",".repeat(moments) }
-
 // The meter peaked 13 moments ago.
-const past_the_peak = "5{up.repeat(4)}{putt(86)}"
+const past_the_peak = "5{strength_9}{putt(86)}"
 
 test "I step back to the peak and past it, and forward again to the very same screen" {
-  var window = after_keys("l{past_the_peak}")
+  var window = Window.after("l{past_the_peak}")
   first_paused = window.look().runs()
   expect window.odds() == "15.86%" and graph(edit window, "Mine").heights[8] > 0
   window.press(",")
-  expect number_after(edit window, "Moment") == 85 and window.odds() == "17.39%"
+  expect window.number_after("Moment") == 85 and window.odds() == "17.39%"
 
   for (presses, moment, reading) in [(12, 73, "28.04% 34.27%"), (10, 63, "20.83% 34.22%")] {
     window.press(back(presses))
-    expect number_after(edit window, "Moment") == moment and shows(edit window, "Strokes 0")
-    expect readings(edit window, "Mine") == reading and reading.starts_with(window.odds())
-    expect shows(edit window, "peak  28.04%") and number_after(edit window, "Peak at moment") == 73
+    expect window.number_after("Moment") == moment and window.shows("Strokes 0")
+    expect window.readings("Mine") == reading and reading.starts_with(window.odds())
+    expect window.shows("peak  28.04%") and window.number_after("Peak at moment") == 73
     expect graph(edit window, "Mine").heights.find_last_where(height => height > 0) == moment / 10
   }
 
-  var direct = after_keys("l5{up.repeat(4)}{putt(63)}")
+  var direct = Window.after("l5{strength_9}{putt(63)}")
   expect graph(edit window, "Mine") == graph(edit direct, "Mine")
-  window.press(".".repeat(23))
+  window.press(forward(23))
   expect window.look().runs() == first_paused
 }
 
 test "with the lab closed, I step back to the very screen of the peak, and measure there" {
-  var window = after_keys(past_the_peak), direct = after_keys("5{up.repeat(4)}{putt(73)}")
+  var window = Window.after(past_the_peak), direct = Window.after("5{strength_9}{putt(73)}")
   for (presses, reading) in [(0, "15.86%"), (1, "17.39%"), (12, "28.04%")] {
     window.press(back(presses))
-    expect window.odds() == reading and not shows(edit window, "Beyond")
+    expect window.odds() == reading and not window.shows("Beyond")
   }
 
   expect window.look().runs() == direct.look().runs()
   (ticket, outcome) = each((2803, "In the hole!"), (2804, "Miss."))
   Random.below.answer_next(ticket)
   window.press("m")
-  expect shows(edit window, "{outcome} You measured at 28.04%.") and shows(edit window, "Strokes 1")
+  expect window.shows("{outcome} You measured at 28.04%.") and window.shows("Strokes 1")
 }
 
 test "the kept putt comes back with mine" {
-  var window = after_keys("{off_resonance}{back(23)}")
-  expect number_after(edit window, "Moment") == 75
-  expect readings(edit window, "Mine") == "18.46% 24.77%"
-  expect readings(edit window, "Kept") == "19.49% 62.87%"
+  var window = Window.after("{off_resonance}{back(23)}")
+  expect window.number_after("Moment") == 75
+  expect window.readings("Mine") == "18.46% 24.77%"
+  expect window.readings("Kept") == "19.49% 62.87%"
 
   // Mine peaks here, so nothing on the screen tells that it has been further.
-  var direct = after_keys("6{up}{up}++k{up}{up}{putt(75)}")
+  var direct = Window.after("6{up}{up}++k{up}{up}{putt(75)}")
   expect window.look().runs() == direct.look().runs()
 }
 
 const refusal = "It can go no further back"
 
 test "it stops 100 moments behind the furthest, and says why until the wave changes" {
-  var window = after_keys("l{up.repeat(4)}{putt(340)}{back(120)}")
+  var window = Window.after("l{strength_9}{putt(340)}{back(120)}")
   stopped = window.look().runs()
-  expect number_after(edit window, "Moment") == 240 and shows(edit window, "Paused")
-  expect shows(edit window, "{refusal}: this is 100 moments behind the furthest it reached.")
-  expect readings(edit window, "Mine") == "0.14% 16.70%"
-  expect shows(edit window, "41    moments    240")
+  expect window.number_after("Moment") == 240 and window.shows("Paused")
+  expect window.shows("{refusal}: this is 100 moments behind the furthest it reached.")
+  expect window.readings("Mine") == "0.14% 16.70%"
+  expect window.shows("41    moments    240")
 
-  window.press(".".repeat(10))
-  expect readings(edit window, "Mine")?.ends_with(" 4.66%") == true
-  expect not shows(edit window, refusal)
+  window.press(forward(10))
+  expect window.readings("Mine")?.ends_with(" 4.66%") == true
+  expect not window.shows(refusal)
   window.press(back(10))
-  expect number_after(edit window, "Moment") == 240 and not shows(edit window, refusal)
+  expect window.number_after("Moment") == 240 and not window.shows(refusal)
   window.press(back(10))
   expect window.look().runs() == stopped
 }
 
 test "it stops at moment 0, where the settings stay locked until r" {
-  var window = after_keys("l{putt(3)}{back(5)}")
-  expect number_after(edit window, "Moment") == 0 and shows(edit window, "Paused")
-  expect shows(edit window, "{refusal}: this is the start of the putt.")
+  var window = Window.after("l{putt(3)}{back(5)}")
+  expect window.number_after("Moment") == 0 and window.shows("Paused")
+  expect window.shows("{refusal}: this is the start of the putt.")
 
   stopped = window.look().runs()
-  window.press("{up}\x1b[C+")
+  window.press("{up}{right}+")
   expect window.look().runs() == stopped
-  window.press("r{up}\x1b[C+")
-  expect shows(edit window, "Aim -2°  Strength 6  Spread 7") and not shows(edit window, refusal)
+  window.press("r{up}{right}+")
+  expect window.shows("Aim -2°  Strength 6  Spread 7") and not window.shows(refusal)
 }
 
 test "it stops at a miss, which keeps its stroke, its empty cup and its mark on the graph" {
-  Random.below.answer_next(9999)
-  var window = after_keys("{in_the_tunnel_cup}m{".".repeat(10)}{back(20)}")
-  expect number_after(edit window, "Moment") == 76 and shows(edit window, "Strokes 1")
-  expect shows(edit window, "{refusal}: a measurement can't be undone.")
-  expect shows(edit window, "Miss. You measured at 27.22%.") and shows(edit window, "miss at 76")
-  expect readings(edit window, "Mine") == "0.00% 9.69%"
-  expect readings(edit window, "Kept") == "27.22% 34.27%"
+  miss_next()
+  var window = Window.after("{in_the_tunnel_cup}m{forward(10)}{back(20)}")
+  expect window.number_after("Moment") == 76 and window.shows("Strokes 1")
+  expect window.shows("{refusal}: a measurement can't be undone.")
+  expect window.shows("Miss. You measured at 27.22%.") and window.shows("miss at 76")
+  expect window.readings("Mine") == "0.00% 9.69%"
+  expect window.readings("Kept") == "27.22% 34.27%"
 
-  window.press(".".repeat(10))
-  expect shows(edit window, "Mine   0.97%") and shows(edit window, "Kept  15.86%")
+  window.press(forward(10))
+  expect window.shows("Mine   0.97%") and window.shows("Kept  15.86%")
 }
 
 test "the reason stays through whatever leaves the wave alone, and so does a closed slit's name" {
-  var window = after_keys("4s {each("", "m")},")
-  expect shows(edit window, "Paused")
-  for keys in ["", "l", "]", "x", "?\r", " "] {
+  var window = Window.after("4s {each("", "m")},")
+  expect window.shows("Paused")
+  for keys in ["", "l", "]", "x", "?{enter}", " "] {
     window.press(keys)
-    expect shows(edit window, refusal) and shows(edit window, "The upper slit is closed.")
+    expect window.shows(refusal) and window.shows("The upper slit is closed.")
   }
 
   // This tick is taken back before it's shown.
-  window.session.advance(33ms)
+  window.session.advance(tick)
   window.press(" ")
-  expect shows(edit window, refusal) and number_after(edit window, "Moment") == 0
+  expect window.shows(refusal) and window.number_after("Moment") == 0
 
   window.press(each(" ", ".", "m", "r", "s", "k", "4"))
-  window.session.advance(33ms)
-  expect not shows(edit window, refusal)
+  window.session.advance(tick)
+  expect not window.shows(refusal)
 }
 
 test "on the tee and after a hit, a comma does nothing" {
-  Random.below.answer_next(0)
-  var window = after_keys(each("l", "{in_the_tunnel_cup}m"))
+  hit_next()
+  var window = Window.after(each("l", "{in_the_tunnel_cup}m"))
   before = window.look().runs()
   window.press(",")
   expect window.look().runs() == before
 }
 
 test "the graphs give way first, then the profiles, and from 80 by 16 up never the numbers" {
-  var window = after_keys("4\x1b[Cks{putt(1)}", :no_color)
+  var window = Window.after("4{right}ks{putt(1)}", :no_color)
   numbers = ["Moment 1", "Peak at moment 0", "Line at 64", "aim -2°", "both slits open"]
   var seen = Set<(Bool, Bool, Bool)>()
   for rows in 5..=26 {
     for columns in 40..=84 by 4 {
       window.session.resize((columns, rows))
-      screen = window.look().text()
+      screen = window.text()
       has_graphs = screen.contains("Mine in cup") and screen.contains("Kept in cup")
       has_numbers = numbers.all(words => screen.contains(words))
       seen.add((has_graphs, screen.contains("└"), has_numbers))
@@ -428,33 +397,33 @@ test "the graphs give way first, then the profiles, and from 80 by 16 up never t
 }
 
 test "the hints and the help give the lab's keys" {
-  var window = after_keys(each("1", "4", "4 ", "4  "))
+  var window = Window.after(each("1", "4", "4 ", "4  "))
   window.session.resize((80, each(16, 24)))
-  for words in ["l lab", "1-9 hole", "? help", "q quit"] { expect shows(edit window, words) }
+  for words in ["l lab", "1-9 hole", "? help", "q quit"] { expect window.shows(words) }
   window.press("l")
-  expect shows(edit window, "k keep  x forget  [] line")
+  expect window.shows("k keep  x forget  [] line")
 
   window.session.resize((80, 24))
   window.press("?")
   for words in ["l      open", "k x    keep", "[ ]    move", "The ball is a wave", "Esc close"] {
-    expect shows(edit window, words)
+    expect window.shows(words)
   }
 
-  expect not shows(edit window, "…")
+  expect not window.shows("…")
 }
 
 test "at 80 by 24 the hints and the help give the comma, and nothing is lost" {
   (keys, action) = each(("4 ", "pause"), ("4  ", "resume"))
-  var window = after_keys("{each("", "l")}{keys}")
-  expect window.look().text().lines()[23].trim()
+  var window = Window.after("{each("", "l")}{keys}")
+  expect window.text().lines()[23].trim()
     == "m measure Space {action} ,. step r re-tee s slits l lab 1-9 hole ? help q quit"
 
   window.press("?")
   for words in ["The ball is a wave", ", .    go back one moment, or advance one", "Esc close"] {
-    expect shows(edit window, words)
+    expect window.shows(words)
   }
 
-  expect not shows(edit window, "…")
+  expect not window.shows("…")
 }
 
 // Returns each stretch of characters that a number can be made of, if it has a digit.
@@ -466,14 +435,14 @@ fn numbers_in(text: Str) -> List<Text> {
 
 test "at any width, even with too few rows, no number on the screen is cut short" {
   set_time_limit(120s)
-  var window = after_keys("5{"\x1b[C".repeat(7)}{up.repeat(4)}k{putt(76)}")
-  for _ in 0..123 { Random.below.answer_next(9999) }
+  var window = Window.after("5{right.repeat(7)}{strength_9}k{putt(76)}")
+  miss_next(times: 123)
   window.press("{"m".repeat(122)}.m{each("", "l", "c", "lc", "?")}")
-  whole = Set.of(numbers_in(window.look().text()))
+  whole = Set.of(numbers_in(window.text()))
   for rows in [24, 5, 4, 3, 2, 1] {
     for columns in 1..80 {
       window.session.resize((columns, rows))
-      screen = window.look().text()
+      screen = window.text()
 
       // The profiles' scale depends on how deep their strips are.
       for line in screen.lines() {
@@ -522,15 +491,15 @@ fn expect_whole_numbers_around(edit window: Window, key: Str) {
   before = window.look()
   window.press(key)
   whole = figures(before.text())
-  expect figures(window.look().text()).filter(figure => not whole.has(figure)) == []
+  expect figures(window.text()).filter(figure => not whole.has(figure)) == []
 
-  window.session.send_event(:key(:escape, :plain))
+  window.press_escape()
   expect window.look().runs() == before.runs()
 }
 
 test "the help and the scorecard leave no part of 28.04% or 34.27% showing" {
-  var window = after_keys("l5{up.repeat(4)}{putt(73)}")
-  expect readings(edit window, "Mine") == "28.04% 34.27%"
+  var window = Window.after("l5{strength_9}{putt(73)}")
+  expect window.readings("Mine") == "28.04% 34.27%"
   for _ in 0..2 {
     for size in [(98, 24), (80, 24), (80, 16)] {
       window.session.resize(size)
@@ -549,7 +518,7 @@ test "in any window, each number behind either box is whole or hidden, until the
   set_time_limit(120s)
 
   // The aim, the moment and the strokes all have two digits.
-  var window = after_keys("5{"\x1b[C".repeat(7)}k{putt(10)}{"m".repeat(10)}")
+  var window = Window.after("5{right.repeat(7)}k{putt(10)}{"m".repeat(10)}")
   for (columns, rows) in sizes {
     window.session.resize((columns, rows / 4))
     for _ in 0..2 {
@@ -561,56 +530,55 @@ test "in any window, each number behind either box is whole or hidden, until the
 
 test "hole 3's note agrees with the lab, where spread 5 gets through better than 3 or 9" {
   (keys, beyond) = each(("---", "48.28%"), ("-", "58.21%"), ("+++", "45.70%"))
-  var window = after_keys("l3{keys}{putt(150)}")
-  expect readings(edit window, "Mine")?.ends_with(" {beyond}") == true
+  var window = Window.after("l3{keys}{putt(150)}")
+  expect window.readings("Mine")?.ends_with(" {beyond}") == true
   for words in ["diffraction", "harder putt", "too wide for the gap", "so tight it spreads"] {
-    expect shows(edit window, words)
+    expect window.shows(words)
   }
 
-  expect not shows(edit window, "fits through better")
+  expect not window.shows("fits through better")
 }
 
 fn peak(edit window: Window) -> Text {
-  (_, some(rest)) = window.look().text().cut_text(" peak ") else panic("the meter has no peak")
-  chance = rest.words().first() else panic("the peak is blank")
-  "{chance} at {number_after(edit window, "Peak at moment") else panic("the lab is closed")}"
+  screen = window.text()
+  "{word_after(screen, " peak ")} at {word_after(screen, "Peak at moment")}"
 }
 
 // The meter peaked 11 moments ago.
-const past_the_open_cup = "l{up.repeat(4)}{putt(100)}"
+const past_the_open_cup = "l{strength_9}{putt(100)}"
 
 test "a miss forgets a later peak, and the peak then rises as usual" {
-  var window = after_keys("{past_the_open_cup}{back(20)}")
+  var window = Window.after("{past_the_open_cup}{back(20)}")
   expect window.odds() == "48.28%" and peak(edit window) == "65.68% at 89"
-  Random.below.answer_next(9999)
+  miss_next()
   window.press("m")
   expect peak(edit window) == "48.28% at 80"
 
-  window.press(".".repeat(9))
+  window.press(forward(9))
   expect window.odds() == "43.96%" and peak(edit window) == "48.28% at 80"
   for moments in [6, 34] {
-    window.press(".".repeat(moments))
+    window.press(forward(moments))
     expect peak(edit window) == "50.36% at 95"
   }
 }
 
 test "a miss keeps an earlier peak, and a hit keeps a later one" {
   (moment, ticket, outcome, expected) = each(
-    (95, 9999, "Miss. You measured at 55.94%.", "65.68% at 89"),
-    (80, 0, "In the hole!", "65.68% at 89"),
-    (10, 9999, "Miss.", "0.00% at 0"),
+    (95, losing_ticket, "Miss. You measured at 55.94%.", "65.68% at 89"),
+    (80, winning_ticket, "In the hole!", "65.68% at 89"),
+    (10, losing_ticket, "Miss.", "0.00% at 0"),
   )
 
   Random.below.answer_next(ticket)
-  var window = after_keys("{past_the_open_cup}{back(100 - moment)}m")
-  expect shows(edit window, outcome) and peak(edit window) == expected
+  var window = Window.after("{past_the_open_cup}{back(100 - moment)}m")
+  expect window.shows(outcome) and peak(edit window) == expected
 }
 
 test "a miss brings back a peak that's older than the graph" {
-  var window = after_keys("l{"\x1b[D".repeat(8)}{up.repeat(4)}{putt(460)}")
+  var window = Window.after("l{left.repeat(8)}{strength_9}{putt(460)}")
   expect peak(edit window) == "11.16% at 454"
-  Random.below.answer_next(9999)
+  miss_next()
   window.press("{back(40)}m")
-  expect shows(edit window, "Miss. You measured at 2.79%.") and peak(edit window) == "10.95% at 204"
-  expect shows(edit window, "221 miss at 420  420")
+  expect window.shows("Miss. You measured at 2.79%.") and peak(edit window) == "10.95% at 204"
+  expect window.shows("221 miss at 420  420")
 }

@@ -1,4 +1,4 @@
-import ./windows { Window }
+import ./helpers { Window, putt }
 
 const digits = ascii_set("0123456789")
 
@@ -42,8 +42,7 @@ fn halves_in_row(edit window: Window, row: Int) -> List<(tui.Color, tui.Color)> 
 }
 
 test "in 256 colors, the wave on hole 8 is one hump, with no bands along the rings" {
-  var window = Window.new((80, 24), :ansi256)
-  window.press("8  {".".repeat(90)}")
+  var window = Window.after("8{putt(90)}", :ansi256)
   slope = halves_in_row(edit window, 10)[28..40]
   for half in [slope.map(it => it.0), slope.map(it => it.1)] {
     lightnesses = half.map(color => as_sent(color).lightness())
@@ -52,8 +51,7 @@ test "in 256 colors, the wave on hole 8 is one hump, with no bands along the rin
 }
 
 test "in 256 colors, the rings show away from the ball on the tee of holes 8 and 9" {
-  var window = Window.new((80, 24), :ansi256)
-  window.press(each("8", "9"))
+  var window = Window.after(each("8", "9"), :ansi256)
   var bands = halves_in_row(edit window, 13)[34..78].map(it => as_sent(it.0))
   bands.dedup()
   expect bands.size >= 4 and bands.all(color => color == rgb(0, 95, 0) or color == rgb(0, 135, 0))

@@ -33,7 +33,7 @@ const adjustment_keys: List<(tui.Key, Adjustment)> = [
 ]
 
 pub type App {
-  game: Game,
+  pub game: Game,
   is_lab_open: Bool = false,
   sheet: Sheet? = none,
   ticked_at: Duration? = none,

@@ -1,69 +1,33 @@
-// A Session runs the view with no terminal.
-
-const up = "\x1b[A"
-const down = "\x1b[B"
-const right = "\x1b[C"
-const left = "\x1b[D"
-
-type Student { session: ui.Session, app: App }
-
-fn Student.new() -> Student {
-  Student { session: ui.Session.new((80, 24)), app: App.new() }
-}
-
-fn Student.look(edit self, support: ColorSupport = :true_color) -> Text {
-  @session
-    .render((edit provider) => with ui.View = edit provider {
-      show(edit @app, support, is_painting: false)
-    })
-    .text()
-}
-
-fn Student.press(edit self, keys: Str) {
-  @session.advance(1ms)
-  @session.send_keys(keys)
-  _ = @look()
-}
-
-fn Student.wait(edit self, ticks: Int) {
-  for _ in 0..ticks {
-    @session.advance(tick)
-    _ = @look()
-  }
+import ./helpers {
+  Window, down, enter, forward, hit_next, left, miss_next, putt, right, up, word_after,
 }
 
 test "single keys set the aim, strength and spread" {
-  var student = Student.new()
-  expect student.look().contains("Aim 0°  Strength 5  Spread 6")
-  student.press("{left}{left}{up}+=")
-  expect student.look().contains("Aim 4°  Strength 6  Spread 8")
-  student.press("{right}{right}{right}{down}{down}-")
-  expect student.look().contains("Aim -2°  Strength 4  Spread 7")
+  var window = Window.new()
+  expect window.shows("Aim 0°  Strength 5  Spread 6")
+  window.press("{left}{left}{up}+=")
+  expect window.shows("Aim 4°  Strength 6  Spread 8")
+  window.press("{right}{right}{right}{down}{down}-")
+  expect window.shows("Aim -2°  Strength 4  Spread 7")
 }
 
 test "the wave moves only while it rolls, or by one moment for each step" {
-  var student = Student.new(), expected = Play.new(course.open_green)
-  student.wait(3)
-  expect student.app.game.play.ball == expected.ball
+  var window = Window.new(), expected = Play.new(course.open_green)
+  window.wait(3)
+  expect window.app.game.play.ball == expected.ball
 
-  student.press(" ")
-  student.wait(3)
-  student.press(" ")
-  student.wait(3)
-  student.press("..")
-  student.wait(3)
+  window.press(" ")
+  window.wait(3)
+  window.press(" ")
+  window.wait(3)
+  window.press("..")
+  window.wait(3)
   expected.roll()
   for _ in 0..5 { expected.tick() }
-  expect student.app.game.play.ball == expected.ball and student.look().contains("Space resume")
+  expect window.app.game.play.ball == expected.ball and window.shows("Space resume")
 
-  student.press("r")
-  expect student.look().contains("Space putt")
-}
-
-// Returns the odds on the meter, as they're written.
-fn meter_text(screen: Str) -> Text {
-  (_, some(rest)) = screen.cut_text("In the cup") else panic("there's no meter")
-  rest.words().first() else panic("the meter is blank")
+  window.press("r")
+  expect window.shows("Space putt")
 }
 
 fn hundredths(percent: Str) -> Int {
@@ -73,7 +37,7 @@ fn hundredths(percent: Str) -> Int {
 // Expects the meter's number, bar and peak to be these, in a window that's 80 columns wide.
 fn expect_meter(screen: Str, chance: Int, peak: Int) {
   row = screen.lines().first_where(line => line.starts_with("In the cup")) else panic("no meter")
-  expect hundredths(meter_text(row)) == chance
+  expect hundredths(word_after(row, "In the cup")) == chance
   expect hundredths(row.words().last() else panic("no peak")) == peak
 
   // The bar has 48 columns, and is rounded down to an eighth of one.
@@ -83,10 +47,9 @@ fn expect_meter(screen: Str, chance: Int, peak: Int) {
 }
 
 test "a measurement is decided by the number on the screen" {
-  var student = Student.new()
-  student.press(" ")
-  student.wait(120)
-  shown = meter_text(student.look())
+  var window = Window.after(" ")
+  window.wait(120)
+  shown = window.odds()
   winning_tickets = hundredths(shown)
   expect winning_tickets > 1000
 
@@ -94,208 +57,186 @@ test "a measurement is decided by the number on the screen" {
   Random.below.answer_next(if is_lucky { winning_tickets - 1 } else { winning_tickets })
 
   // A tick that's due hasn't been shown, so it mustn't come before the key.
-  student.session.advance(each(0ms, tick))
-  student.press("m")
-  screen = student.look()
+  window.session.advance(each(0ms, tick))
+  window.press("m")
+  screen = window.text()
   expect screen.contains("You measured at {shown}.") and screen.contains("Strokes 1")
   expect screen.contains(if is_lucky { "In the hole!" } else { "Miss." })
 }
 
 test "after a miss the meter reads zero, and remembers the peak" {
-  var student = Student.new()
-  student.press(" ")
-  student.wait(120)
-  student.press(" ")
-  shown = meter_text(student.look())
-  Random.below.answer_next(9999)
-  student.press("m")
-  expect meter_text(student.look()) == "0.00%" and student.look().contains("peak  {shown}")
+  var window = Window.after(" ")
+  window.wait(120)
+  window.press(" ")
+  shown = window.odds()
+  miss_next()
+  window.press("m")
+  expect window.odds() == "0.00%" and window.shows("peak  {shown}")
 }
 
 test "the bar follows the odds: down from the peak, empty after a miss and full after a hit" {
-  var student = Student.new()
-  student.press(" ")
-  student.wait(160)
-  play = copy student.app.game.play
+  var window = Window.after(" ")
+  window.wait(160)
+  play = copy window.app.game.play
   expect 1000 < play.chance() < play.history.peak - 500
-  expect_meter(student.look(), play.chance(), play.history.peak)
+  expect_meter(window.text(), play.chance(), play.history.peak)
 
   is_lucky = each(true, false)
-  Random.below.answer_next(if is_lucky { 0 } else { 9999 })
-  student.press("m")
-  expect_meter(student.look(), if is_lucky { 10_000 } else { 0 }, play.history.peak)
-  expect student.look().contains("You measured at {odds.percent(play.chance())}.")
+  if is_lucky { hit_next() } else { miss_next() }
+  window.press("m")
+  expect_meter(window.text(), if is_lucky { 10_000 } else { 0 }, play.history.peak)
+  expect window.shows("You measured at {odds.percent(play.chance())}.")
 }
 
 test "measuring on the tee does nothing" {
-  var student = Student.new()
-  student.press("m")
-  expect student.look().contains("Strokes 0") and Random.below.calls.is_empty()
+  var window = Window.after("m")
+  expect window.shows("Strokes 0") and Random.below.calls.is_empty()
 }
 
 test "a comma pauses a rolling putt one moment before the last shown, and Space rolls it on" {
-  var student = Student.new()
-  student.press("k ")
-  student.wait(5)
-  student.session.advance(each(0ms, tick))  // A tick that's due hasn't been shown.
-  student.press(",")
-  student.wait(3)
-  expect student.app.game.play.history.moment == 4 and student.look().contains("Paused")
+  var window = Window.after("k ")
+  window.wait(5)
+  window.session.advance(each(0ms, tick))  // A tick that's due hasn't been shown.
+  window.press(",")
+  window.wait(3)
+  expect window.app.game.play.history.moment == 4 and window.shows("Paused")
 
-  student.press(" ")
-  student.wait(3)
-  expect student.app.game.play.history.moment == 7 and not student.look().contains("Paused")
+  window.press(" ")
+  window.wait(3)
+  expect window.app.game.play.history.moment == 7 and not window.shows("Paused")
 }
 
 test "the kept putt steps back as far as mine can, and never has to start again from the tee" {
-  var student = Student.new()
-  student.press("k  {".".repeat(128)} ")
-  student.wait(2)
-  student.session.advance(each(0ms, tick))
+  var window = Window.after("k{putt(128)} ")
+  window.wait(2)
+  window.session.advance(each(0ms, tick))
   for moment in reverse 30..130 {
-    student.press(",")
+    window.press(",")
 
     // Starting again would bring its furthest moment down to this one.
-    kept = student.app.game.lab.kept else panic("it was kept")
+    kept = window.app.game.lab.kept else panic("it was kept")
     expect kept.history.moment == moment and kept.history.furthest >= 129
   }
 }
 
 test "a digit goes to that hole, whose whole note fits on the screen" {
   index = each(0..course.holes.size)
-  var student = Student.new()
-  student.press("{index + 1}")
-  screen = student.look()
+  var window = Window.after("{index + 1}")
+  screen = window.text()
   expect screen.contains("{index + 1}. {course.holes[index].name}  Par")
   expect screen.contains("Spread 6")
   expect screen.lines()[21..23].map(line => line.trim()).join(" ") == course.holes[index].note
 }
 
 test "Enter goes on only after a hit" {
-  var student = Student.new()
-  student.press(" \r")
-  student.wait(120)
-  Random.below.answer_next(0)
-  student.press("m")
-  expect student.look().contains("1. Open Green")
-  student.press("\r")
-  expect student.look().contains("2. Bank Shot  Par 2  Strokes 0")
+  var window = Window.after(" {enter}")
+  window.wait(120)
+  hit_next()
+  window.press("m")
+  expect window.shows("1. Open Green")
+  window.press(enter)
+  expect window.shows("2. Bank Shot  Par 2  Strokes 0")
 }
 
 test "s closes a slit, and is offered only where there is one" {
-  var student = Student.new()
-  expect not student.look().contains("s slits")
-  student.press("4s")
-  expect student.look().contains("s slits") and student.app.game.play.closed_slit == 0
+  var window = Window.new()
+  expect not window.shows("s slits")
+  window.press("4s")
+  expect window.shows("s slits") and window.app.game.play.closed_slit == 0
 }
 
 test "it says which slit is closed: on the tee, under way, after a miss and after a hit" {
   (keys, words) = each(("4s", "The upper slit is closed."), ("4ss", "The lower slit is closed."))
-  var student = Student.new()
-  student.session.resize((80, each(16, 24)))
-  for more in [keys, " ", "m", ".".repeat(120)] {
-    student.press(more)
-    expect student.look().contains(words) and not student.look().contains("…")
+  var window = Window.new()
+  window.session.resize((80, each(16, 24)))
+  for more in [keys, " ", "m", forward(120)] {
+    window.press(more)
+    expect window.shows(words) and not window.shows("…")
   }
 
-  Random.below.answer_next(0)
-  student.press("m")
-  expect student.look().contains("In the hole!") and student.look().contains(words)
-  student.press("4sss")
-  expect not student.look().contains("closed")
+  hit_next()
+  window.press("m")
+  expect window.shows("In the hole!") and window.shows(words)
+  window.press("4sss")
+  expect not window.shows("closed")
 }
 
 test "a closed slit is drawn as wall, and an open one isn't" {
-  var student = Student.new()
-  student.press("4")
+  var window = Window.after("4", :no_color)
   for closed in [(false, false), (true, false), (false, true), (false, false)] {
-    rows = student.look(:no_color).lines().map(line => line.char_list())
+    rows = window.text().lines().map(line => line.char_list())
     expect (rows[8][31] == '█', rows[12][31] == '█') == closed
-    student.press("s")
+    window.press("s")
   }
 }
 
 test "time stands still behind the help and the scorecard, and nothing is measured" {
   (key, last_line) = each(("?", "q      quit"), ("c", "0 finished"))
-  var student = Student.new()
-  student.press(" {key}")
-  before = copy student.app.game
-  student.wait(3)
-  student.press("m")
-  expect student.look().contains(last_line) and student.look().contains("Esc close")
-  expect student.app.game == before
+  var window = Window.after(" {key}")
+  before = copy window.app.game
+  window.wait(3)
+  window.press("m")
+  expect window.shows(last_line) and window.shows("Esc close")
+  expect window.app.game == before
 
-  student.press("\r")
-  student.wait(1)
-  expect not student.look().contains("Esc close") and student.app.game != before
+  window.press(enter)
+  window.wait(1)
+  expect not window.shows("Esc close") and window.app.game != before
 }
 
 test "the scorecard shows an unfinished hole's strokes, and leaves them out of the total" {
-  var student = Student.new()
-  student.press(" mm3c")
-  screen = student.look()
+  var window = Window.after(" mm3c")
+  screen = window.text()
   expect screen.contains("1. Open Green      2        -  2 so far")
   expect screen.contains("0 finished         0        0  even par")
 }
 
 test "a hit is judged against par, and playing again doesn't spoil the scorecard" {
-  var student = Student.new()
-  student.press(" mm")
-  while student.app.game.play.chance() == 0 { student.app.game.play.tick() }
-  Random.below.answer_next(0)
-  student.press("m")
-  expect student.look().contains("That's a bogey, with 3 strokes.")
+  var window = Window.after(" mm")
+  window.sink()
+  expect window.shows("That's a bogey, with 3 strokes.")
 
-  student.press("1")
-  expect student.read_card().contains("1. Open Green      2        3  a bogey")
-  student.press(" mc")
-  expect student.look().contains("1. Open Green      2        3  1 so far")
-  expect student.look().contains("1 finished         2        3  1 over par")
-}
-
-// Rolls the putt on until it has a chance, and then hits.
-fn Student.sink(edit self) {
-  @app.game.play.roll()
-  while @app.game.play.chance() == 0 { @app.game.play.tick() }
-  Random.below.answer_next(0)
-  @press("m")
+  window.press("1")
+  expect window.read_card().contains("1. Open Green      2        3  a bogey")
+  window.press(" mc")
+  expect window.shows("1. Open Green      2        3  1 so far")
+  expect window.shows("1 finished         2        3  1 over par")
 }
 
 // Opens the scorecard, and closes it again.
-fn Student.read_card(edit self) -> Text {
+fn Window.read_card(edit self) -> Text {
   @press("c")
-  card = @look()
+  card = @text()
   @press("c")
   card
 }
 
 test "the scorecard shows a replay's strokes beside my best, until its hit" {
-  var student = Student.new()
-  student.sink()
+  var window = Window.new()
+  window.sink()
   for keys in ["1 mmm", "2", "1"] {
-    student.press(keys)
-    card = student.read_card()
+    window.press(keys)
+    card = window.read_card()
     expect card.contains("1. Open Green      2        1  3 so far")
     expect card.contains("1 finished         2        1  1 under par")
   }
 
-  expect student.look().contains("Strokes 3")
-  student.sink()
-  card = student.read_card()
+  expect window.shows("Strokes 3")
+  window.sink()
+  card = window.read_card()
   expect card.contains("1. Open Green      2        1  a hole in one")
     and not card.contains("so far")
-  student.press("1")
-  expect student.look().contains("Strokes 0")
+  window.press("1")
+  expect window.shows("Strokes 0")
 }
 
 test "Enter passes over a finished hole, even if its replay has strokes" {
-  var student = Student.new()
-  student.press("2")
-  student.sink()
-  student.press("2 m1")
-  student.sink()
-  student.press("\r")
-  expect student.look().contains("3. Narrow Gap")
+  var window = Window.after("2")
+  window.sink()
+  window.press("2 m1")
+  window.sink()
+  window.press(enter)
+  expect window.shows("3. Narrow Gap")
 }
 
 type Outcome = leave | miss | hit
@@ -308,21 +249,21 @@ type Visits = List<Visit> where it.size <= 8
 test "the scorecard shows each hole's best, and every stroke that its next hit will count" (
   visits: Visits,
 ) {
-  var student = Student.new(), spent = [0, 0], finishes: List<List<Int>> = [[], []]
+  var window = Window.new(), spent = [0, 0], finishes: List<List<Int>> = [[], []]
 
   // The first hole starts out finished, so that most runs have a replay.
   for visit in [Visit { is_second: false, outcome: :hit }] + visits {
     at = if visit.is_second { 1 } else { 0 }
-    student.press("{at + 1}")
+    window.press("{at + 1}")
     if visit.outcome is not :leave { spent[at] += 1 }
-    if visit.outcome is :miss { student.press(" m") }
+    if visit.outcome is :miss { window.press(" m") }
     if visit.outcome is :hit {
-      student.sink()
-      expect student.look().contains("with {spent[at].with_noun("stroke", "strokes")}.")
+      window.sink()
+      expect window.shows("with {spent[at].with_noun("stroke", "strokes")}.")
       finishes[at].push(replace(edit spent[at], 0))
     }
 
-    card = student.read_card()
+    card = window.read_card()
     for index, hole in course.holes[..2] {
       (_, some(rest)) = card.cut_text("│ {index + 1}. {hole.name}") else panic("it has no row")
       row = rest.cut_text("│").0
@@ -334,50 +275,46 @@ test "the scorecard shows each hole's best, and every stroke that its next hit w
 }
 
 test "q quits from the help and the scorecard too" {
-  var student = Student.new()
-  student.press(each("?", "c"))
-  expect not student.session.has_quit()
-  student.press("q")
-  expect student.session.has_quit()
+  var window = Window.after(each("?", "c"))
+  expect not window.session.has_quit()
+  window.press("q")
+  expect window.session.has_quit()
 }
 
 test "a whole round ends with the scorecard" {
-  var student = Student.new()
+  var window = Window.new()
   for _ in 0..9 {
-    student.press(" m")
-    while student.app.game.play.chance() == 0 { student.app.game.play.tick() }
-    Random.below.answer_next(0)
-    student.press("m")
-    expect student.look().contains("with 2 strokes")
-    student.press("\r")
+    window.press(" m")
+    window.sink()
+    expect window.shows("with 2 strokes")
+    window.press(enter)
   }
 
-  screen = student.look()
+  screen = window.text()
   expect screen.contains("4. Two Slits       5        2  an albatross")
   expect screen.contains("Round complete!   26       18  8 under par")
 }
 
 test "the longest header and row of keys fit in 80 columns" {
-  var student = Student.new()
-  student.press(each("4", "6"))
-  expect student.look().contains("q quit")
-  student.press("{right.repeat(60)} {"m".repeat(10)} ")
-  screen = student.look()
+  var window = Window.after(each("4", "6"))
+  expect window.shows("q quit")
+  window.press("{right.repeat(60)} {"m".repeat(10)} ")
+  screen = window.text()
   expect screen.contains("Strokes 10") and screen.contains("Paused") and not screen.contains("…")
 }
 
 test "the odds stay readable in a narrow window" {
-  var student = Student.new()
-  student.session.resize((each(18, 30), 10))
-  expect meter_text(student.look()) == "0.00%"
+  var window = Window.new()
+  window.session.resize((each(18, 30), 10))
+  expect window.odds() == "0.00%"
 }
 
 test "a narrow window doesn't cut a peak of 36.95% down to 3" {
-  var student = Student.new()
-  student.app.game.play.roll()
-  for _ in 0..120 { student.app.game.play.step() }
-  student.session.resize((27, 10))
-  row = student.look().lines().first_where(line => line.contains("In the cup")) else panic("none")
+  var window = Window.new()
+  window.app.game.play.roll()
+  for _ in 0..120 { window.app.game.play.step() }
+  window.session.resize((27, 10))
+  row = window.text().lines().first_where(line => line.contains("In the cup")) else panic("none")
   expect row.trim() == "In the cup  36.95%"
 }
 
@@ -397,13 +334,13 @@ test "at any width, each number on the meter is whole, and is there if there's r
 type Keys = List<u8> where it.size <= 30
 
 test "any keys in any window keep the wave whole" (keys: Keys, columns: u8, rows: u8) {
-  choices = [left, right, up, down] + " .,mrs+-149c?\rlkx[]".char_list().map(char => "{char}")
-  var student = Student.new()
-  student.session.resize((columns, rows / 4))
+  choices = [left, right, up, down] + " .,mrs+-149c?{enter}lkx[]".char_list().map(char => "{char}")
+  var window = Window.new()
+  window.session.resize((columns, rows / 4))
   for key in keys {
-    student.press(choices[key % choices.size])
-    student.wait(1)
-    expect student.app.game.play.ball.total().is_near(1.0, 1e-12)
+    window.press(choices[key % choices.size])
+    window.wait(1)
+    expect window.app.game.play.ball.total().is_near(1.0, 1e-12)
   }
 }
 
@@ -446,30 +383,30 @@ fn Game.press(edit self, key: Key) {
 }
 
 test "a key acts on the wave that was last painted, whenever it comes" (presses: Presses) {
-  var student = Student.new()
-  student.app.game.play.roll()
-  for _ in 0..100 { student.app.game.play.tick() }  // Each moment now changes the odds.
-  var expected = copy student.app.game
-  _ = student.look()
+  var window = Window.new()
+  window.app.game.play.roll()
+  for _ in 0..100 { window.app.game.play.tick() }  // Each moment now changes the odds.
+  var expected = copy window.app.game
+  _ = window.look()
 
   for (key, timing) in presses {
-    if timing is not :early { student.session.advance(tick) }
+    if timing is not :early { window.session.advance(tick) }
     if timing is :after_tick {
-      _ = student.look()
+      _ = window.look()
       expected.play.tick()
     }
 
     if key is :lucky_m | :other_m and expected.play.is_under_way() {
       for _ in 0..2 {
-        Random.below.answer_next(if key is :lucky_m { 0 } else { 9999 })
+        if key is :lucky_m { hit_next() } else { miss_next() }
       }
     }
 
-    student.press(key.sent)
+    window.press(key.sent)
     expected.press(key)
     play = expected.play
-    screen = student.look()
-    expect student.app.game.play.ball == play.ball and student.app.game.play.phase == play.phase
+    screen = window.text()
+    expect window.app.game.play.ball == play.ball and window.app.game.play.phase == play.phase
     expect_meter(screen, play.chance(), play.history.peak)
     expect screen.contains("{play.hole.name}  Par {play.hole.par}  Strokes {play.strokes} ")
     expect screen.contains("Paused") == (play.phase is :paused)
@@ -480,15 +417,14 @@ test "a key acts on the wave that was last painted, whenever it comes" (presses:
 test "whatever I do to mine, and whenever, the kept putt is that putt played to my moment" (
   presses: Presses,
 ) {
-  var student = Student.new()
-  student.press("4+ks ")
+  var window = Window.after("4+ks ")
   var unplayed: Play? = Play.new(course.two_slits, shot: shot.Shot { spread: 7 })
   for (key, timing) in presses {
-    if timing is not :early { student.session.advance(tick) }
-    if timing is :after_tick { _ = student.look() }
-    student.press(key.sent)
+    if timing is not :early { window.session.advance(tick) }
+    if timing is :after_tick { _ = window.look() }
+    window.press(key.sent)
 
-    mine = student.app.game.play
+    mine = window.app.game.play
     if key is :k { unplayed = copy mine }
     if key is :x | :one | :four { unplayed = none }
     var expected = copy unplayed
@@ -497,7 +433,7 @@ test "whatever I do to mine, and whenever, the kept putt is that putt played to 
       for _ in 0..mine.history.moment { putt.step() }
     }
 
-    kept = student.app.game.lab.kept
+    kept = window.app.game.lab.kept
     expect kept?.ball == expected?.ball and kept?.history.readings == expected?.history.readings
     if mine.history.furthest == mine.history.moment { expect kept?.history == expected?.history }
   }

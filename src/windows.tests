@@ -1,119 +1,13 @@
 // These check that windows of every size and color show the hole that's being played. They only
 // press keys and read the screen.
 import colors { ColorSupport }
-import extra/term_ui as ui
-import extra/tui { Frame, Run }
 import ./course
 import ./green
+import ./helpers {
+  Plan, Seen, Stretch, Window, down, forward, left, putt, strength_9, stretches, up,
+}
 import ./odds
-import ./palette { Pixel }
 import ./play { Play }
-import ./view { App }
-
-pub data Window { session: ui.Session, app: App, support: ColorSupport }
-
-pub fn Window.new(size: (Int, Int), support: ColorSupport) -> Window {
-  Window { session: ui.Session.new(size), app: App.new(), support }
-}
-
-pub fn Window.look(edit self) -> Frame {
-  @session.render((edit provider) => with ui.View = edit provider {
-    view.show(edit @app, @support, is_painting: false)
-  })
-}
-
-pub fn Window.press(edit self, keys: Str) {
-  @session.advance(1ms)
-  @session.send_keys(keys)
-  _ = @look()
-}
-
-// Putts at an aim of 0° and a spread of 8, and pauses so many moments later.
-fn Window.putt(edit self, strength: Int, moments: Int) {
-  @press("{"\x1b[A".repeat(strength - 5)}++  {".".repeat(moments)}")
-}
-
-pub fn Window.odds(edit self) -> Text {
-  screen = @look().text()
-  (_, some(rest)) = screen.cut_text("In the cup") else panic("there's no meter")
-  rest.words().first() else panic("the meter is blank")
-}
-
-// What stands at one place on the green. The cup, the slopes and the aiming dots count as open.
-pub type Seen = open | barrier | wall
-
-// A list of rows.
-pub type Plan = List<List<Seen>>
-
-fn color_of(pixel: Pixel) -> tui.Color { palette.stacked(pixel, pixel, :true_color).style.color }
-
-const wall_color = color_of(Pixel { surface: :wall, glow: 0 })
-
-const barrier_colors =
-  List.filled_by(palette.brightest + 1, glow => color_of(Pixel { surface: :barrier, glow }))
-
-fn seen_in(color: tui.Color) -> Seen {
-  if color == wall_color { :wall } else if barrier_colors.has(color) { :barrier } else { :open }
-}
-
-// Returns what's in the upper and the lower half of one of a run's characters.
-fn halves(character: Char, run: Run) -> (Seen, Seen) {
-  match character {
-    '▀' => (seen_in(run.style.color), seen_in(run.style.background))
-    '█' => (:wall, :wall)
-    '▒' => (:barrier, :barrier)
-    else => (:open, :open)
-  }
-}
-
-// Reads the picture from rail to rail, as two rows for each row of characters.
-pub fn Window.plan(edit self) -> Plan {
-  frame = @look()
-  var screen = Plan()
-  for runs in frame.runs()[1..frame.rows - 4] {
-    var upper = List<Seen>(), lower = List<Seen>()
-    for run in runs {
-      for character in run.text.chars {
-        (above, below) = halves(character, run)
-        upper.push(above)
-        lower.push(below)
-      }
-    }
-
-    screen.append([upper, lower])
-  }
-
-  // The lab's bars look like wall, but they're to the right of the top rail's end.
-  left = screen.filter_map(row => row.find(:wall)).min() else panic("there's no picture")
-  rows = screen.filter(row => row.get(left) == :wall)
-  top_rail = stretches(rows[0], :wall)[0]
-  rows.map(row => copy row[top_rail.start..top_rail.end])
-}
-
-pub data Stretch { start: Int, end: Int }
-
-// Returns each unbroken stretch of one thing along a line.
-fn stretches(line: [Seen], wanted: Seen) -> List<Stretch> {
-  var found = List<Stretch>()
-  for at, seen in line {
-    if seen != wanted { continue }
-    if at > 0 and line[at - 1] == wanted {
-      found[found.size - 1].end += 1
-    } else {
-      found.push(Stretch { start: at, end: at + 1 })
-    }
-  }
-
-  found
-}
-
-// Returns the rows of each opening in the wall that stands across hole 3 or 4.
-pub fn Window.openings(edit self) -> List<Stretch> {
-  plan = @plan()
-  by_the_rail = plan.first_where(row => row.has(:open)) else panic("it's all wall")
-  [_, wall, _] = stretches(by_the_rail, :wall) else panic("there's one wall between the rails")
-  stretches(plan.map(row => row[wall.start]), :open)
-}
 
 test "without color at 80 by 18, hole 4 has two openings, and s closes each in turn" {
   var window = Window.new((80, 18), :no_color)
@@ -132,7 +26,7 @@ test "without color at 80 by 17, hole 3 has one opening, level with the cup" {
   openings = window.openings()
   expect openings.size == 1
 
-  rows = window.look().text().lines()[1..13].map(line => line.contains("O"))
+  rows = window.text().lines()[1..13].map(line => line.contains("O"))
   top = rows.find(true) else panic("there's no cup")
   bottom = rows.find_last_where(has_rim => has_rim) else panic("there's no cup")
   expect openings[0].start + openings[0].end == 2 * (top + bottom + 1)
@@ -140,8 +34,7 @@ test "without color at 80 by 17, hole 3 has one opening, level with the cup" {
 
 test "without color at 80 by 18, both slits still show as the wave goes through them" {
   var window = Window.new((80, 18), :no_color)
-  window.press("4")
-  window.putt(strength: 9, moments: 88)
+  window.press("4{strength_9}++{putt(88)}")
   expect window.odds() == "21.08%"
   expect window.openings().size == 2
 }
@@ -166,8 +59,7 @@ test "hole 6 has two equal barriers, with green between them" {
 test "hole 6 has the same odds in two windows, and after one shrinks and is restored" {
   size = each((95, 30), (80, 24))
   var window = Window.new(size, each(ColorSupport.true_color, :no_color))
-  window.press("6")
-  window.putt(strength: 7, moments: 98)
+  window.press("6{up}{up}++{putt(98)}")
   expect window.odds() == "44.20%"
 
   for next_size in [(40, 10), size] {
@@ -176,7 +68,7 @@ test "hole 6 has the same odds in two windows, and after one shrinks and is rest
     expect window.odds() == "44.20%"
   }
 
-  screen = window.look().text()
+  screen = window.text()
   expect screen.contains("Paused") and screen.contains("Strokes 0")
   expect window.barriers().size == 2
 }
@@ -308,7 +200,7 @@ test "the odds are the same in any window, however small, with any colors" (
   model.roll()
   for (columns, rows) in sizes {
     window.session.resize((columns, rows / 4))
-    window.press(".".repeat(40))
+    window.press(forward(40))
     for _ in 0..40 { model.step() }
     window.session.resize((80, 24))
     expect window.odds() == odds.percent(model.chance())
@@ -340,7 +232,7 @@ test "a window that's too small for that still plays" {
 
   window.press(" m")
   window.session.resize((80, 24))
-  expect window.look().text().contains("Strokes 1")
+  expect window.shows("Strokes 1")
 }
 
 test "without color at 80 by 16, the wall between the slits shows on the tee" {
@@ -354,14 +246,14 @@ test "the aiming dots cover no wall, rail or barrier, at any strength" {
   var window = Window.new((80, 16), each(ColorSupport.true_color, :no_color))
   _ = window.go_to(index, closed_slit)
   without_dots = window.plan()
-  window.press("r{"\x1b[B".repeat(4)}")
+  window.press("r{down.repeat(4)}")
   for _ in 1..=9 {
     expect window.plan() == without_dots
-    window.press("\x1b[A")
+    window.press(up)
   }
 
   for _ in 0..18 {
-    window.press("\x1b[D".repeat(5))
+    window.press(left.repeat(5))
     expect window.plan() == without_dots
   }
 }
@@ -406,15 +298,15 @@ test "wherever the line is, it's marked on its true side of each wall and barrie
 
   // These are lists of columns, so their edges are where walls and barriers begin and end.
   (shown, truth) = (transposed(first_seen), transposed(cells))
-  left = window.look().text().lines()[8].skip(0, " ")
+  margin = window.text().lines()[8].skip(0, " ")
   for line in 2..=158 {
-    screen = window.look().text()
+    screen = window.text()
     expect window.plan() == first_seen and screen.contains("Line at {line}")
     [arrow] = columns_with(screen, '▼') else panic("there's one arrow")
-    band = edges(shown).count(edge => edge <= arrow - left)
+    band = edges(shown).count(edge => edge <= arrow - margin)
     expect edges(truth).count(edge => edge < line) <= band
     expect band <= edges(truth).count(edge => edge <= line)
-    arrow_tip = F64(arrow - left) + 0.5
+    arrow_tip = F64(arrow - margin) + 0.5
     expect arrow_tip.is_near(F64(line * shown.size) / 160.0, 2.0)
 
     is_inside = truth[line - 1..=line].all(column => column[2..78].any(seen => seen != :open))
