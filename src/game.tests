@@ -1,3 +1,5 @@
+import ./helpers { hit_next }
+
 // Measuring as soon as the ball is putted always misses, since the cup is still empty.
 fn Game.miss(edit self, times: Int) {
   @play.roll()
@@ -7,7 +9,7 @@ fn Game.miss(edit self, times: Int) {
 fn Game.sink(edit self) {
   @play.roll()
   while @play.chance() == 0 { @play.tick() }
-  Random.below.answer_next(0)
+  hit_next()
   @play.measure()
 }
 

@@ -6,6 +6,7 @@ import tasks
 import unix { FakeTerminal }
 import extra/tui
 import ./course
+import ./helpers { forward, miss_next, word_after }
 import ./odds
 import ./play { Play }
 
@@ -53,11 +54,6 @@ fn painted_screens() -> List<Text> {
   }
 
   screens
-}
-
-fn word_after(screen: Str, label: Str) -> Text {
-  (_, some(rest)) = screen.cut_text(label) else panic("the screen lacks that label")
-  rest.words().first() else panic("nothing follows the label")
 }
 
 test "the wave is in color if the terminal has it, and in characters under NO_COLOR" {
@@ -116,10 +112,10 @@ SlowTerminal is Stdout {
 test "the wave waits for a terminal that has stalled, so m uses the odds that it stalled on" {
   run_as_written()
   sim.set_max_delay(0ms)  // A key that's waiting can be read at once, as on a real terminal.
-  Stdin.after(1s, " {".".repeat(100)} ")
+  Stdin.after(1s, " {forward(100)} ")
   Stdin.after(3s, "m")
   Stdin.after(4500ms, "q")
-  Random.below.answer_next(9999)
+  miss_next()
   with Stdout = SlowTerminal { delays: [0s, 0s, 0s, 3s] } { expect main() == 0 }
 
   screens = painted_screens()
@@ -140,7 +136,7 @@ test "at any terminal's pace, each moment is painted and m uses the last" (
 ) {
   run_as_written()
   Terminal.rows = 6  // This keeps the frames cheap.
-  Stdin.after(1s, " {".".repeat(90)} ")
+  Stdin.after(1s, " {forward(90)} ")
   measured_at = 1100ms + Duration.from_ms(wait)
   Stdin.after(measured_at, "m")
   Stdin.after(measured_at + Duration.from_ms(delays.sum()) + 100ms, "q")

@@ -1,5 +1,6 @@
 import ./course
 import ./green { circle, rectangle }
+import ./helpers { miss_next }
 import ./shot { Shot }
 
 type Pixels = Int where 1 <= it <= 500
@@ -117,7 +118,7 @@ fn Scene.play(self) -> Play {
   play.roll()
   for _ in 0..70 { play.tick() }
   if self is :after_a_miss {
-    Random.below.answer_next(9999)
+    miss_next()
     play.measure()
   }
 

@@ -1,6 +1,5 @@
 import ./course
-
-const losing_ticket = 9999
+import ./helpers { hit_next, miss_next }
 
 // Returns a putt on the open green that's just reaching the cup.
 fn near_the_cup() -> Play {
@@ -43,9 +42,9 @@ test "the first losing ticket empties the cup, and the rest rolls on into it" {
 test "measuring twice in one instant can't hit, but costs a stroke" {
   var play = near_the_cup()
   play.pause()
-  Random.below.answer_next(losing_ticket)
+  miss_next()
   play.measure()
-  Random.below.answer_next(0)
+  hit_next()
   play.measure()
   expect play.phase is :paused and play.strokes == 2
 }
@@ -73,7 +72,7 @@ test "a tick can be undone once, with its moment and its peak" {
 
 test "a miss can't be undone" {
   var play = near_the_cup()
-  Random.below.answer_next(losing_ticket)
+  miss_next()
   play.measure()
   play.undo_tick()
   expect play.chance() == 0 and play.strokes == 1
@@ -82,7 +81,7 @@ test "a miss can't be undone" {
 test "each step back is the wave of that moment, and as many steps forward restore everything" {
   var play = near_the_cup(), waves = List<Wave>()
   if each(false, true) {
-    Random.below.answer_next(losing_ticket)
+    miss_next()
     play.measure()
   }
 
@@ -113,7 +112,7 @@ test "the round trip that's proved does return, from as far back as a putt can g
 
 test "stepping back stops at the latest miss, with the cup empty" {
   var play = near_the_cup()
-  Random.below.answer_next(losing_ticket)
+  miss_next()
   play.measure()
   missed = copy play
   for _ in 0..5 { play.tick() }
@@ -135,7 +134,7 @@ test "after a miss at an earlier moment, the wave goes on from the miss" {
   for _ in 0..20 { returned.step_back() }
   direct.roll()
   for _ in 0..120 { direct.step() }
-  for _ in 0..2 { Random.below.answer_next(losing_ticket) }
+  miss_next(times: 2)
   returned.measure()
   direct.measure()
   for _ in 0..30 {
@@ -171,7 +170,7 @@ test "the peak is the first best reading of the moments that no miss has done aw
 
     for _ in 0..detour.back { play.step_back() }
     if detour.misses {
-      Random.below.answer_next(losing_ticket)
+      miss_next()
       play.measure()
       read_at.truncate(play.history.moment + 1)
     }
@@ -184,7 +183,7 @@ test "the peak is the first best reading of the moments that no miss has done aw
 test "a miss is recorded at its moment, and going back to the tee starts the count again" {
   var play = near_the_cup()
   chance = play.chance()
-  Random.below.answer_next(losing_ticket)
+  miss_next()
   play.measure()
   play.step()
   expect play.history.moment == 141
@@ -237,7 +236,7 @@ fn Play.act_and_check(edit self, actions: [Action]) {
       :step_back => @step_back()
       :measure => @measure()
       :miss => if @is_under_way() {
-        Random.below.answer_next(losing_ticket)
+        miss_next()
         @measure()
       }
       :switch_slit => @switch_slit()
