@@ -1,7 +1,7 @@
 // What the tests share: keys to press, luck for a measurement, and a Window to play in and read.
 import colors { ColorSupport }
 import extra/term_ui as ui
-import extra/tui { Frame, Run }
+import extra/tui { Frame }
 import ./palette { Pixel }
 import ./view { App }
 
@@ -115,7 +115,40 @@ pub fn Window.readings(edit self, name: Str) -> Text? {
   none
 }
 
-// Reading the picture
+// Reading colors
+
+// The upper or the lower half of a character. A "▀" has its color above and its background below.
+pub data Half { character: Char, color: tui.Color }
+
+// Returns two rows of halves for each row of characters.
+pub fn halves(frame: Frame) -> List<List<Half>> {
+  var rows = List<List<Half>>()
+  for runs in frame.runs() {
+    var upper = List<Half>(), lower = List<Half>()
+    for run in runs {
+      for character in run.text.chars {
+        upper.push(Half { character, color: run.style.color })
+        lower.push(Half { character, color: run.style.background })
+      }
+    }
+
+    rows.push(upper)
+    rows.push(lower)
+  }
+
+  rows
+}
+
+pub fn color_of(pixel: Pixel, support: ColorSupport = :true_color) -> tui.Color {
+  palette.stacked(pixel, pixel, support).style.color
+}
+
+pub fn lightness(color: tui.Color) -> Int {
+  :rgb(red, green, blue) = color else panic("it isn't a true color")
+  2 * Int(red) + 7 * Int(green) + Int(blue)
+}
+
+// Reading the green
 
 // What stands at one place on the green. The cup, the slopes and the aiming dots count as open.
 pub type Seen = open | barrier | wall
@@ -123,43 +156,27 @@ pub type Seen = open | barrier | wall
 // A list of rows.
 pub type Plan = List<List<Seen>>
 
-fn color_of(pixel: Pixel) -> tui.Color { palette.stacked(pixel, pixel, :true_color).style.color }
-
 const wall_color = color_of(Pixel { surface: :wall, glow: 0 })
 
 const barrier_colors =
   List.filled_by(palette.brightest + 1, glow => color_of(Pixel { surface: :barrier, glow }))
 
-fn seen_in(color: tui.Color) -> Seen {
-  if color == wall_color { :wall } else if barrier_colors.has(color) { :barrier } else { :open }
-}
-
-// Returns what's in the upper and the lower half of one of a run's characters.
-fn halves(character: Char, run: Run) -> (Seen, Seen) {
-  match character {
-    '▀' => (seen_in(run.style.color), seen_in(run.style.background))
-    '█' => (:wall, :wall)
-    '▒' => (:barrier, :barrier)
-    else => (:open, :open)
+fn seen_in(half: Half) -> Seen {
+  match half.character {
+    '▀' if half.color == wall_color => :wall
+    '▀' if barrier_colors.has(half.color) => :barrier
+    '█' => :wall
+    '▒' => :barrier
+    else => :open
   }
 }
 
 // Reads the picture from rail to rail, as two rows for each row of characters.
 pub fn Window.plan(edit self) -> Plan {
   frame = @look()
-  var screen = Plan()
-  for runs in frame.runs()[1..frame.rows - 4] {
-    var upper = List<Seen>(), lower = List<Seen>()
-    for run in runs {
-      for character in run.text.chars {
-        (above, below) = halves(character, run)
-        upper.push(above)
-        lower.push(below)
-      }
-    }
 
-    screen.append([upper, lower])
-  }
+  // The header is one row, and the meter and what's under it are four.
+  screen = halves(frame)[2..2 * (frame.rows - 4)].map(row => row.map(half => seen_in(half)))
 
   // The lab's bars look like wall, but they're to the right of the top rail's end.
   left_rail = screen.filter_map(row => row.find(:wall)).min() else panic("there's no picture")

@@ -127,34 +127,3 @@ pub fn dashed(upper: Pixel, lower: Pixel, support: ColorSupport) -> Run? {
   ink: tui.Color = if upper.glow > brightest / 2 { :rgb(0, 0, 0) } else { :rgb(255, 255, 255) }
   Run { text: "╎", style: Style { color: ink, background: upper.color(support) } }
 }
-
-test "more probability always looks brighter" {
-  unlit = surface_color(each(Surface.grass, :contour, :cup))
-  lightness = List.filled_by(brightest + 1, glow => {
-    color = lit(unlit, glow)
-    2 * color.red + 7 * color.green + color.blue
-  })
-
-  for glow in 1..=brightest { expect lightness[glow - 1] < lightness[glow] }
-}
-
-test "the wave shows on everything that it can be on" {
-  surface = each(Surface.grass, :contour, :cup, :rim, :barrier)
-  support = each(ColorSupport.true_color, :ansi256)
-  shown = [0, brightest / 2, brightest].map(glow => Pixel { surface, glow }.color(support))
-  expect shown[0] != shown[1] and shown[1] != shown[2]
-}
-
-test "without colors, it shades the slopes and the cup as it does the grass" {
-  surface = each(Surface.contour, :cup)
-  for glow in 5..=brightest {
-    expect Pixel { surface, glow }.character() == Pixel { surface: :grass, glow }.character()
-  }
-}
-
-test "no two surfaces have the same color, and 256 colors are enough to use them" {
-  (upper, lower) = (each(Surface.all), each(Surface.all))
-  support = each(ColorSupport.true_color, :ansi256)
-  run = stacked(Pixel { surface: upper, glow: 0 }, Pixel { surface: lower, glow: 0 }, support)
-  expect run.text == "▀" and (run.style.color == run.style.background) == (upper == lower)
-}

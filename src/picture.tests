@@ -1,6 +1,6 @@
 import ./course
 import ./green { circle, rectangle }
-import ./helpers { miss_next }
+import ./helpers { color_of, halves, lightness, miss_next }
 import ./shot { Shot }
 
 type Pixels = Int where 1 <= it <= 500
@@ -127,29 +127,11 @@ fn Scene.play(self) -> Play {
 
 // Draws the picture, and returns the colors that a terminal would show, as rows of pixels.
 fn colors_on_screen(play: Play, size: (Int, Int)) -> List<List<tui.Color>> {
-  var frame = Frame.new(size), rows = List<List<tui.Color>>()
+  var frame = Frame.new(size)
   draw(edit frame, play, :true_color)
-  for runs in frame.runs() {
-    var upper = List<tui.Color>(), lower = List<tui.Color>()
-    for run in runs {
-      for character in run.text.chars {
-        expect character == '▀'
-        upper.push(run.style.color)
-        lower.push(run.style.background)
-      }
-    }
-
-    rows.append([upper, lower])
-  }
-
-  rows
-}
-
-fn color_of(pixel: Pixel) -> tui.Color { palette.stacked(pixel, pixel, :true_color).style.color }
-
-fn lightness(color: tui.Color) -> Int {
-  :rgb(red, green_part, blue) = color else panic("it isn't a true color")
-  2 * Int(red) + 7 * Int(green_part) + Int(blue)
+  rows = halves(frame)
+  expect rows.all(row => row.all(half => half.character == '▀'))
+  rows.map(row => row.map(half => half.color))
 }
 
 test "with a pixel for each cell, the walls are where they are, and likelier is brighter" {
