@@ -6,6 +6,11 @@ import settings
 import tasks
 import extra/tui
 
+// A script can't import the tests' helpers.
+const up = "\x1b[A"
+const down = "\x1b[B"
+const left = "\x1b[D"
+
 // Plays the program's output on `screen`, which is a terminal emulator, until that shows `text`.
 fn wait_for(terminal: net.Conn, edit screen: tui.Pane, text: Str) {
   while screen.is_updating() or not screen.frame(0).text().contains(text) {
@@ -28,7 +33,7 @@ fn main() {
   terminal = Exec.stream(child, :input) else panic("it has no terminal")
   var screen = tui.Pane.new(80, 24, 0)
   wait_for(terminal, edit screen, "Space putt")
-  terminal.add("4{"\x1b[A".repeat(4)}++ks  {".".repeat(88)}".bytes)
+  terminal.add("4{up.repeat(4)}++ks  {".".repeat(88)}".bytes)
   for text in ["Moment 88", "Mine  10.92%  27.48%", "Kept  21.08%  55.24%"] {
     wait_for(terminal, edit screen, text)
   }
@@ -52,7 +57,7 @@ fn main() {
   wait_for(terminal, edit screen, "Miss. You measured at 0.00%.")
 
   // This putt peaks at about 85%, so 20 misses in a row would mean that the draw is broken.
-  terminal.add("r{"\x1b[D".repeat(45)}{"\x1b[B".repeat(3)}+++".bytes)
+  terminal.add("r{left.repeat(45)}{down.repeat(3)}+++".bytes)
   var strokes = 1
   while not screen.frame(0).text().contains("In the hole!") {
     if strokes > 20 { panic("it never hit") }
