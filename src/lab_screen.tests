@@ -426,11 +426,14 @@ test "at 80 by 24 the hints and the help give the comma, and nothing is lost" {
   expect not window.shows("…")
 }
 
-// Returns each stretch of characters that a number can be made of, if it has a digit.
+// Returns each stretch of characters that could be a number, or what's left of one.
 fn numbers_in(text: Str) -> List<Text> {
   characters = text.replace("%.", "%").char_list()  // That period ends a sentence.
-  spaced = characters.map(it => if it.is_digit() or it is '.' | '%' { "{it}" } else { " " })
-  spaced.join("").words().filter(word => word.bytes.any(byte => byte.is_digit())).map(it => "{it}")
+  spaced = characters.map(character => {
+    if character.is_digit() or character is '.' | '%' | '-' | '°' { "{character}" } else { " " }
+  })
+
+  spaced.join("").words().map(word => "{word}")
 }
 
 test "at any width, even with too few rows, no number on the screen is cut short" {
@@ -452,8 +455,8 @@ test "at any width, even with too few rows, no number on the screen is cut short
   }
 }
 
-// Returns a screen's rows, with any box and all that's in it blanked out.
-fn around_the_box(screen: Str) -> List<List<Char>> {
+// Returns a screen with any box and all that's in it blanked out.
+fn around_the_box(screen: Str) -> Text {
   var rows = screen.lines().map(line => line.char_list()), xs = List<Int>(), ys = List<Int>()
   for y, row in rows {
     for x, character in row {
@@ -465,33 +468,14 @@ fn around_the_box(screen: Str) -> List<List<Char>> {
     for x in (xs.min() else 0)..=(xs.max() else -1) { rows[y][x] = ' ' }
   }
 
-  rows
+  rows.map(row => row.map(character => "{character}").join("")).join("\n")
 }
 
-// Returns the row, the column and the text of each stretch of characters that could be a number or
-// a part of one.
-fn figures(screen: Str) -> List<(Int, Int, Text)> {
-  var found = List<(Int, Int, Text)>()
-  for y, row in around_the_box(screen) {
-    var text = ""
-    for x, character in row + [' '] {
-      if character.is_digit() or character is '.' | '%' | '-' | '°' {
-        text.push_char(character)
-      } else if not text.is_empty() {
-        found.push((y, x - text.char_count(), replace(edit text, "")))
-      }
-    }
-  }
-
-  found
-}
-
-// Opens a box, expects each number around it to be just as it was, and closes it with Esc.
-fn expect_whole_numbers_around(edit window: Window, key: Str) {
+// Opens a box, expects no number or part of one around it, and closes it with Esc.
+fn expect_no_numbers_around(edit window: Window, key: Str) {
   before = window.look()
   window.press(key)
-  whole = figures(before.text())
-  expect figures(window.text()).filter(figure => not whole.has(figure)) == []
+  expect numbers_in(around_the_box(window.text())) == []
 
   window.press_escape()
   expect window.look().runs() == before.runs()
@@ -503,7 +487,7 @@ test "the help and the scorecard leave no part of 28.04% or 34.27% showing" {
   for _ in 0..2 {
     for size in [(98, 24), (80, 24), (80, 16)] {
       window.session.resize(size)
-      for key in ["?", "c"] { expect_whole_numbers_around(edit window, key) }
+      for key in ["?", "c"] { expect_no_numbers_around(edit window, key) }
     }
 
     window.press("l")
@@ -512,9 +496,7 @@ test "the help and the scorecard leave no part of 28.04% or 34.27% showing" {
 
 type Sizes = List<(u8, u8)> where it.size <= 8
 
-test "in any window, each number behind either box is whole or hidden, until the box closes" (
-  sizes: Sizes,
-) {
+test "in any window, each number behind either box is hidden, until the box closes" (sizes: Sizes) {
   set_time_limit(120s)
 
   // The aim, the moment and the strokes all have two digits.
@@ -522,7 +504,7 @@ test "in any window, each number behind either box is whole or hidden, until the
   for (columns, rows) in sizes {
     window.session.resize((columns, rows / 4))
     for _ in 0..2 {
-      for key in ["?", "c"] { expect_whole_numbers_around(edit window, key) }
+      for key in ["?", "c"] { expect_no_numbers_around(edit window, key) }
       window.press("l")
     }
   }
