@@ -23,6 +23,15 @@ pub fn back(moments: Int) -> Text { ",".repeat(moments) }
 // Putts, and pauses so many moments later.
 pub fn putt(moments: Int) -> Text { "  {forward(moments)}" }
 
+// Two slits are kept, and mine has the upper one closed.
+pub const one_slit_against_two = "4{strength_9}++ks{putt(88)}"
+
+// Strength 7 is kept, and mine is 9.
+pub const off_resonance = "6{up}{up}++k{up}{up}{putt(98)}"
+
+// Both putts are the same, and most of what has tunneled is in the cup.
+pub const in_the_tunnel_cup = "5{strength_9}k{putt(76)}"
+
 // Luck
 
 // The first wins at any odds but 0.00%, and the second loses at any but 100.00%.
@@ -113,6 +122,25 @@ pub fn Window.readings(edit self, name: Str) -> Text? {
   }
 
   none
+}
+
+// A graph as it's drawn: its label for the scale, each column's height in eighths, and its axis.
+pub data Graph { scale: Text, heights: List<Int>, axis: Text }
+
+// The window has to be 80 columns wide.
+pub fn Window.graph(edit self, name: Str) -> Graph {
+  rows = @text().lines().map(line => line.pad_end(80).char_list())
+  panel = rows.map(row => row[60..].map(character => "{character}").join(""))
+  title = panel.find_where(row => row.starts_with("{name} in cup, ")) else panic("it has no graph")
+  scale = panel[title].words().last() else panic("it has no scale")
+  blocks = "▁▂▃▄▅▆▇█".char_list()
+  var heights = List.filled(20, 0)
+  for row in panel[title + 1..] {
+    if row.contains("─") { return Graph { scale, heights, axis: row } }
+    for x, character in row.char_list() { heights[x] += 1 + (blocks.find(character) else -1) }
+  }
+
+  panic("it has no axis")
 }
 
 // Reading colors

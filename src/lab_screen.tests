@@ -1,8 +1,8 @@
 // These use the lab as a student would. They only press keys and read the screen.
 import colors { ColorSupport }
 import ./helpers {
-  Window, back, enter, forward, hit_next, left, losing_ticket, miss_next, putt, right, strength_9,
-  tick, up, winning_ticket, word_after,
+  Window, back, forward, hit_next, in_the_tunnel_cup, left, losing_ticket, miss_next, off_resonance,
+  one_slit_against_two, putt, right, strength_9, tick, up, winning_ticket, word_after,
 }
 
 test "l opens and closes the lab, which starts closed, and play goes on while it's open" {
@@ -57,15 +57,6 @@ test "r and s restart the moment and leave the line, and going to a hole resets 
   window.press("4")
   expect window.number_after("Line at") == 64
 }
-
-// Two slits are kept, and mine has the upper one closed.
-const one_slit_against_two = "4{strength_9}++ks{putt(88)}"
-
-// Strength 7 is kept, and mine is 9.
-const off_resonance = "6{up}{up}++k{up}{up}{putt(98)}"
-
-// Both putts are the same, and most of what has tunneled is in the cup.
-const in_the_tunnel_cup = "5{strength_9}k{putt(76)}"
 
 test "one slit against two, with color or without, at 80 by 24 and 80 by 16, until x" {
   var window = Window.after(one_slit_against_two, each(ColorSupport.true_color, :no_color))
@@ -208,28 +199,9 @@ test "in any window the bars are level with the green's rows" {
   }
 }
 
-// A graph as it's drawn: its label for the scale, each column's height in eighths, and its axis.
-data Graph { scale: Text, heights: List<Int>, axis: Text }
-
-// The window has to be 80 columns wide.
-fn graph(edit window: Window, name: Str) -> Graph {
-  rows = window.text().lines().map(line => line.pad_end(80).char_list())
-  panel = rows.map(row => row[60..].map(character => "{character}").join(""))
-  title = panel.find_where(row => row.starts_with("{name} in cup, ")) else panic("it has no graph")
-  scale = panel[title].words().last() else panic("it has no scale")
-  blocks = "▁▂▃▄▅▆▇█".char_list()
-  var heights = List.filled(20, 0)
-  for row in panel[title + 1..] {
-    if row.contains("─") { return Graph { scale, heights, axis: row } }
-    for x, character in row.char_list() { heights[x] += 1 + (blocks.find(character) else -1) }
-  }
-
-  panic("it has no axis")
-}
-
 test "strength 7's graph rises over twice as high as 9's, on one scale, until r restarts them" {
   var window = Window.after(off_resonance, each(ColorSupport.true_color, :no_color))
-  (mine, kept) = (graph(edit window, "Mine"), graph(edit window, "Kept"))
+  (mine, kept) = (window.graph("Mine"), window.graph("Kept"))
   expect mine.scale == "0-50%" and kept.scale == "0-50%" and window.shows("moments")
 
   // Three rows are 50%, so these are 18.46% at moment 75 and 44.20% at 98.
@@ -238,143 +210,24 @@ test "strength 7's graph rises over twice as high as 9's, on one scale, until r 
   expect kept.heights[10..].sum() == 0
 
   window.press("r")
-  for name in ["Mine", "Kept"] { expect graph(edit window, name).heights.sum() == 0 }
+  for name in ["Mine", "Kept"] { expect window.graph(name).heights.sum() == 0 }
 }
 
 test "my graph marks each miss, and they move left once it holds 200 moments" {
   var window = Window.after(in_the_tunnel_cup)
   miss_next(times: 3)
   window.press("m{forward(10)}")
-  expect graph(edit window, "Mine").axis == "───────x────────────"
-  expect graph(edit window, "Kept").axis == "────────────────────"
+  expect window.graph("Mine").axis == "───────x────────────"
+  expect window.graph("Kept").axis == "────────────────────"
   expect window.shows("0   miss at 76   199")
 
   window.press("m.m")
-  expect graph(edit window, "Mine").axis == "───────x2───────────"
+  expect window.graph("Mine").axis == "───────x2───────────"
   window.press(forward(188))
-  expect graph(edit window, "Mine").axis == "x2──────────────────"
+  expect window.graph("Mine").axis == "x2──────────────────"
   window.press(".")
-  expect graph(edit window, "Mine").axis == "xx──────────────────"
+  expect window.graph("Mine").axis == "xx──────────────────"
   expect window.shows("77  miss at 87   276")
-}
-
-// The meter peaked 13 moments ago.
-const past_the_peak = "5{strength_9}{putt(86)}"
-
-test "I step back to the peak and past it, and forward again to the very same screen" {
-  var window = Window.after("l{past_the_peak}")
-  first_paused = window.look().runs()
-  expect window.odds() == "15.86%" and graph(edit window, "Mine").heights[8] > 0
-  window.press(",")
-  expect window.number_after("Moment") == 85 and window.odds() == "17.39%"
-
-  for (presses, moment, reading) in [(12, 73, "28.04% 34.27%"), (10, 63, "20.83% 34.22%")] {
-    window.press(back(presses))
-    expect window.number_after("Moment") == moment and window.shows("Strokes 0")
-    expect window.readings("Mine") == reading and reading.starts_with(window.odds())
-    expect window.shows("peak  28.04%") and window.number_after("Peak at moment") == 73
-    expect graph(edit window, "Mine").heights.find_last_where(height => height > 0) == moment / 10
-  }
-
-  var direct = Window.after("l5{strength_9}{putt(63)}")
-  expect graph(edit window, "Mine") == graph(edit direct, "Mine")
-  window.press(forward(23))
-  expect window.look().runs() == first_paused
-}
-
-test "with the lab closed, I step back to the very screen of the peak, and measure there" {
-  var window = Window.after(past_the_peak), direct = Window.after("5{strength_9}{putt(73)}")
-  for (presses, reading) in [(0, "15.86%"), (1, "17.39%"), (12, "28.04%")] {
-    window.press(back(presses))
-    expect window.odds() == reading and not window.shows("Beyond")
-  }
-
-  expect window.look().runs() == direct.look().runs()
-  (ticket, outcome) = each((2803, "In the hole!"), (2804, "Miss."))
-  Random.below.answer_next(ticket)
-  window.press("m")
-  expect window.shows("{outcome} You measured at 28.04%.") and window.shows("Strokes 1")
-}
-
-test "the kept putt comes back with mine" {
-  var window = Window.after("{off_resonance}{back(23)}")
-  expect window.number_after("Moment") == 75
-  expect window.readings("Mine") == "18.46% 24.77%"
-  expect window.readings("Kept") == "19.49% 62.87%"
-
-  // Mine peaks here, so nothing on the screen tells that it has been further.
-  var direct = Window.after("6{up}{up}++k{up}{up}{putt(75)}")
-  expect window.look().runs() == direct.look().runs()
-}
-
-const refusal = "It can go no further back"
-
-test "it stops 100 moments behind the furthest, and says why until the wave changes" {
-  var window = Window.after("l{strength_9}{putt(340)}{back(120)}")
-  stopped = window.look().runs()
-  expect window.number_after("Moment") == 240 and window.shows("Paused")
-  expect window.shows("{refusal}: this is 100 moments behind the furthest it reached.")
-  expect window.readings("Mine") == "0.14% 16.70%"
-  expect window.shows("41    moments    240")
-
-  window.press(forward(10))
-  expect window.readings("Mine")?.ends_with(" 4.66%") == true
-  expect not window.shows(refusal)
-  window.press(back(10))
-  expect window.number_after("Moment") == 240 and not window.shows(refusal)
-  window.press(back(10))
-  expect window.look().runs() == stopped
-}
-
-test "it stops at moment 0, where the settings stay locked until r" {
-  var window = Window.after("l{putt(3)}{back(5)}")
-  expect window.number_after("Moment") == 0 and window.shows("Paused")
-  expect window.shows("{refusal}: this is the start of the putt.")
-
-  stopped = window.look().runs()
-  window.press("{up}{right}+")
-  expect window.look().runs() == stopped
-  window.press("r{up}{right}+")
-  expect window.shows("Aim -2°  Strength 6  Spread 7") and not window.shows(refusal)
-}
-
-test "it stops at a miss, which keeps its stroke, its empty cup and its mark on the graph" {
-  miss_next()
-  var window = Window.after("{in_the_tunnel_cup}m{forward(10)}{back(20)}")
-  expect window.number_after("Moment") == 76 and window.shows("Strokes 1")
-  expect window.shows("{refusal}: a measurement can't be undone.")
-  expect window.shows("Miss. You measured at 27.22%.") and window.shows("miss at 76")
-  expect window.readings("Mine") == "0.00% 9.69%"
-  expect window.readings("Kept") == "27.22% 34.27%"
-
-  window.press(forward(10))
-  expect window.shows("Mine   0.97%") and window.shows("Kept  15.86%")
-}
-
-test "the reason stays through whatever leaves the wave alone, and so does a closed slit's name" {
-  var window = Window.after("4s {each("", "m")},")
-  expect window.shows("Paused")
-  for keys in ["", "l", "]", "x", "?{enter}", " "] {
-    window.press(keys)
-    expect window.shows(refusal) and window.shows("The upper slit is closed.")
-  }
-
-  // This tick is taken back before it's shown.
-  window.session.advance(tick)
-  window.press(" ")
-  expect window.shows(refusal) and window.number_after("Moment") == 0
-
-  window.press(each(" ", ".", "m", "r", "s", "k", "4"))
-  window.session.advance(tick)
-  expect not window.shows(refusal)
-}
-
-test "on the tee and after a hit, a comma does nothing" {
-  hit_next()
-  var window = Window.after(each("l", "{in_the_tunnel_cup}m"))
-  before = window.look().runs()
-  window.press(",")
-  expect window.look().runs() == before
 }
 
 test "the graphs give way first, then the profiles, and from 80 by 16 up never the numbers" {

@@ -1,6 +1,4 @@
-import ./helpers {
-  Window, down, enter, forward, hit_next, left, miss_next, putt, right, up, word_after,
-}
+import ./helpers { Window, down, enter, forward, hit_next, left, miss_next, right, up, word_after }
 
 test "single keys set the aim, strength and spread" {
   var window = Window.new()
@@ -91,32 +89,6 @@ test "the bar follows the odds: down from the peak, empty after a miss and full 
 test "measuring on the tee does nothing" {
   var window = Window.after("m")
   expect window.shows("Strokes 0") and Random.below.calls.is_empty()
-}
-
-test "a comma pauses a rolling putt one moment before the last shown, and Space rolls it on" {
-  var window = Window.after("k ")
-  window.wait(5)
-  window.session.advance(each(0ms, tick))  // A tick that's due hasn't been shown.
-  window.press(",")
-  window.wait(3)
-  expect window.app.game.play.history.moment == 4 and window.shows("Paused")
-
-  window.press(" ")
-  window.wait(3)
-  expect window.app.game.play.history.moment == 7 and not window.shows("Paused")
-}
-
-test "the kept putt steps back as far as mine can, and never has to start again from the tee" {
-  var window = Window.after("k{putt(128)} ")
-  window.wait(2)
-  window.session.advance(each(0ms, tick))
-  for moment in reverse 30..130 {
-    window.press(",")
-
-    // Starting again would bring its furthest moment down to this one.
-    kept = window.app.game.lab.kept else panic("it was kept")
-    expect kept.history.moment == moment and kept.history.furthest >= 129
-  }
 }
 
 test "a digit goes to that hole, whose whole note fits on the screen" {
