@@ -111,6 +111,22 @@ pub fn Window.number_after(edit self, label: Str) -> Int? { word_after(@text(), 
 // The odds on the meter, as they're written.
 pub fn Window.odds(edit self) -> Text { word_after(@text(), "In the cup") }
 
+pub fn hundredths(percent: Str) -> Int {
+  percent.replace(".", "").trim_suffix("%").to_int() else panic("not a number")
+}
+
+// Expects the meter's number, bar and peak to be these, in a window that's 80 columns wide.
+pub fn expect_meter(screen: Str, chance: Int, peak: Int) {
+  row = screen.lines().first_where(line => line.starts_with("In the cup")) else panic("no meter")
+  expect hundredths(word_after(row, "In the cup")) == chance
+  expect hundredths(row.words().last() else panic("no peak")) == peak
+
+  // The bar has 48 columns, and is rounded down to an eighth of one.
+  blocks = "▏▎▍▌▋▊▉█".char_list()
+  eighths = row.char_list().sum(char => (blocks.find(char) else -1) + 1)
+  expect eighths == chance * 48 * 8 / 10_000
+}
+
 // Returns the chance in the cup and Beyond, from the row of the lab's table that has this name.
 pub fn Window.readings(edit self, name: Str) -> Text? {
   for line in @text().lines() {

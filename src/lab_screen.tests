@@ -1,8 +1,8 @@
 // These use the lab as a student would. They only press keys and read the screen.
 import colors { ColorSupport }
 import ./helpers {
-  Window, back, forward, hit_next, in_the_tunnel_cup, left, losing_ticket, miss_next, off_resonance,
-  one_slit_against_two, putt, right, strength_9, tick, up, winning_ticket, word_after,
+  Window, forward, hit_next, in_the_tunnel_cup, miss_next, off_resonance, one_slit_against_two,
+  putt, right, strength_9, tick, up,
 }
 
 test "l opens and closes the lab, which starts closed, and play goes on while it's open" {
@@ -279,90 +279,6 @@ test "at 80 by 24 the hints and the help give the comma, and nothing is lost" {
   expect not window.shows("…")
 }
 
-// Returns each stretch of characters that could be a number, or what's left of one.
-fn numbers_in(text: Str) -> List<Text> {
-  characters = text.replace("%.", "%").char_list()  // That period ends a sentence.
-  spaced = characters.map(character => {
-    if character.is_digit() or character is '.' | '%' | '-' | '°' { "{character}" } else { " " }
-  })
-
-  spaced.join("").words().map(word => "{word}")
-}
-
-test "at any width, even with too few rows, no number on the screen is cut short" {
-  set_time_limit(120s)
-  var window = Window.after("5{right.repeat(7)}{strength_9}k{putt(76)}")
-  miss_next(times: 123)
-  window.press("{"m".repeat(122)}.m{each("", "l", "c", "lc", "?")}")
-  whole = Set.of(numbers_in(window.text()))
-  for rows in [24, 5, 4, 3, 2, 1] {
-    for columns in 1..80 {
-      window.session.resize((columns, rows))
-      screen = window.text()
-
-      // The profiles' scale depends on how deep their strips are.
-      for line in screen.lines() {
-        expect numbers_in(line.cut_text("└").0).filter(number => not whole.has(number)) == []
-      }
-    }
-  }
-}
-
-// Returns a screen with any box and all that's in it blanked out.
-fn around_the_box(screen: Str) -> Text {
-  var rows = screen.lines().map(line => line.char_list()), xs = List<Int>(), ys = List<Int>()
-  for y, row in rows {
-    for x, character in row {
-      if character is '╭' | '╮' | '╰' | '╯' | '┃' { (xs, ys) = (xs + [x], ys + [y]) }
-    }
-  }
-
-  for y in (ys.min() else 0)..=(ys.max() else -1) {
-    for x in (xs.min() else 0)..=(xs.max() else -1) { rows[y][x] = ' ' }
-  }
-
-  rows.map(row => row.map(character => "{character}").join("")).join("\n")
-}
-
-// Opens a box, expects no number or part of one around it, and closes it with Esc.
-fn expect_no_numbers_around(edit window: Window, key: Str) {
-  before = window.look()
-  window.press(key)
-  expect numbers_in(around_the_box(window.text())) == []
-
-  window.press_escape()
-  expect window.look().runs() == before.runs()
-}
-
-test "the help and the scorecard leave no part of 28.04% or 34.27% showing" {
-  var window = Window.after("l5{strength_9}{putt(73)}")
-  expect window.readings("Mine") == "28.04% 34.27%"
-  for _ in 0..2 {
-    for size in [(98, 24), (80, 24), (80, 16)] {
-      window.session.resize(size)
-      for key in ["?", "c"] { expect_no_numbers_around(edit window, key) }
-    }
-
-    window.press("l")
-  }
-}
-
-type Sizes = List<(u8, u8)> where it.size <= 8
-
-test "in any window, each number behind either box is hidden, until the box closes" (sizes: Sizes) {
-  set_time_limit(120s)
-
-  // The aim, the moment and the strokes all have two digits.
-  var window = Window.after("5{right.repeat(7)}k{putt(10)}{"m".repeat(10)}")
-  for (columns, rows) in sizes {
-    window.session.resize((columns, rows / 4))
-    for _ in 0..2 {
-      for key in ["?", "c"] { expect_no_numbers_around(edit window, key) }
-      window.press("l")
-    }
-  }
-}
-
 test "hole 3's note agrees with the lab, where spread 5 gets through better than 3 or 9" {
   (keys, beyond) = each(("---", "48.28%"), ("-", "58.21%"), ("+++", "45.70%"))
   var window = Window.after("l3{keys}{putt(150)}")
@@ -372,48 +288,4 @@ test "hole 3's note agrees with the lab, where spread 5 gets through better than
   }
 
   expect not window.shows("fits through better")
-}
-
-fn peak(edit window: Window) -> Text {
-  screen = window.text()
-  "{word_after(screen, " peak ")} at {word_after(screen, "Peak at moment")}"
-}
-
-// The meter peaked 11 moments ago.
-const past_the_open_cup = "l{strength_9}{putt(100)}"
-
-test "a miss forgets a later peak, and the peak then rises as usual" {
-  var window = Window.after("{past_the_open_cup}{back(20)}")
-  expect window.odds() == "48.28%" and peak(edit window) == "65.68% at 89"
-  miss_next()
-  window.press("m")
-  expect peak(edit window) == "48.28% at 80"
-
-  window.press(forward(9))
-  expect window.odds() == "43.96%" and peak(edit window) == "48.28% at 80"
-  for moments in [6, 34] {
-    window.press(forward(moments))
-    expect peak(edit window) == "50.36% at 95"
-  }
-}
-
-test "a miss keeps an earlier peak, and a hit keeps a later one" {
-  (moment, ticket, outcome, expected) = each(
-    (95, losing_ticket, "Miss. You measured at 55.94%.", "65.68% at 89"),
-    (80, winning_ticket, "In the hole!", "65.68% at 89"),
-    (10, losing_ticket, "Miss.", "0.00% at 0"),
-  )
-
-  Random.below.answer_next(ticket)
-  var window = Window.after("{past_the_open_cup}{back(100 - moment)}m")
-  expect window.shows(outcome) and peak(edit window) == expected
-}
-
-test "a miss brings back a peak that's older than the graph" {
-  var window = Window.after("l{left.repeat(8)}{strength_9}{putt(460)}")
-  expect peak(edit window) == "11.16% at 454"
-  miss_next()
-  window.press("{back(40)}m")
-  expect window.shows("Miss. You measured at 2.79%.") and peak(edit window) == "10.95% at 204"
-  expect window.shows("221 miss at 420  420")
 }

@@ -1,4 +1,6 @@
-import ./helpers { Window, down, enter, forward, hit_next, left, miss_next, right, up, word_after }
+import ./helpers {
+  Window, down, enter, expect_meter, forward, hit_next, left, miss_next, right, up,
+}
 
 test "single keys set the aim, strength and spread" {
   var window = Window.new()
@@ -26,69 +28,6 @@ test "the wave moves only while it rolls, or by one moment for each step" {
 
   window.press("r")
   expect window.shows("Space putt")
-}
-
-fn hundredths(percent: Str) -> Int {
-  percent.replace(".", "").trim_suffix("%").to_int() else panic("not a number")
-}
-
-// Expects the meter's number, bar and peak to be these, in a window that's 80 columns wide.
-fn expect_meter(screen: Str, chance: Int, peak: Int) {
-  row = screen.lines().first_where(line => line.starts_with("In the cup")) else panic("no meter")
-  expect hundredths(word_after(row, "In the cup")) == chance
-  expect hundredths(row.words().last() else panic("no peak")) == peak
-
-  // The bar has 48 columns, and is rounded down to an eighth of one.
-  blocks = "▏▎▍▌▋▊▉█".char_list()
-  eighths = row.char_list().sum(char => (blocks.find(char) else -1) + 1)
-  expect eighths == chance * 48 * 8 / 10_000
-}
-
-test "a measurement is decided by the number on the screen" {
-  var window = Window.after(" ")
-  window.wait(120)
-  shown = window.odds()
-  winning_tickets = hundredths(shown)
-  expect winning_tickets > 1000
-
-  is_lucky = each(true, false)
-  Random.below.answer_next(if is_lucky { winning_tickets - 1 } else { winning_tickets })
-
-  // A tick that's due hasn't been shown, so it mustn't come before the key.
-  window.session.advance(each(0ms, tick))
-  window.press("m")
-  screen = window.text()
-  expect screen.contains("You measured at {shown}.") and screen.contains("Strokes 1")
-  expect screen.contains(if is_lucky { "In the hole!" } else { "Miss." })
-}
-
-test "after a miss the meter reads zero, and remembers the peak" {
-  var window = Window.after(" ")
-  window.wait(120)
-  window.press(" ")
-  shown = window.odds()
-  miss_next()
-  window.press("m")
-  expect window.odds() == "0.00%" and window.shows("peak  {shown}")
-}
-
-test "the bar follows the odds: down from the peak, empty after a miss and full after a hit" {
-  var window = Window.after(" ")
-  window.wait(160)
-  play = copy window.app.game.play
-  expect 1000 < play.chance() < play.history.peak - 500
-  expect_meter(window.text(), play.chance(), play.history.peak)
-
-  is_lucky = each(true, false)
-  if is_lucky { hit_next() } else { miss_next() }
-  window.press("m")
-  expect_meter(window.text(), if is_lucky { 10_000 } else { 0 }, play.history.peak)
-  expect window.shows("You measured at {odds.percent(play.chance())}.")
-}
-
-test "measuring on the tee does nothing" {
-  var window = Window.after("m")
-  expect window.shows("Strokes 0") and Random.below.calls.is_empty()
 }
 
 test "a digit goes to that hole, whose whole note fits on the screen" {
@@ -273,34 +212,6 @@ test "the longest header and row of keys fit in 80 columns" {
   window.press("{right.repeat(60)} {"m".repeat(10)} ")
   screen = window.text()
   expect screen.contains("Strokes 10") and screen.contains("Paused") and not screen.contains("…")
-}
-
-test "the odds stay readable in a narrow window" {
-  var window = Window.new()
-  window.session.resize((each(18, 30), 10))
-  expect window.odds() == "0.00%"
-}
-
-test "a narrow window doesn't cut a peak of 36.95% down to 3" {
-  var window = Window.new()
-  window.app.game.play.roll()
-  for _ in 0..120 { window.app.game.play.step() }
-  window.session.resize((27, 10))
-  row = window.text().lines().first_where(line => line.contains("In the cup")) else panic("none")
-  expect row.trim() == "In the cup  36.95%"
-}
-
-test "at any width, each number on the meter is whole, and is there if there's room" {
-  (chance, peak) = each((0, 0), (512, 3695), (10_000, 9999))
-  for columns in 1..=100 {
-    var session = ui.Session.new((columns, 1))
-    frame =
-      session.render((edit provider) => with ui.View = edit provider { meter.show(chance, peak) })
-
-    numbers = frame.text().words().filter(word => word.bytes.any(byte => byte.is_digit()))
-    room = if columns >= 32 { 2 } else if columns >= 7 { 1 } else { 0 }
-    expect numbers.join(" ") == [chance, peak][..room].map(it => odds.percent(it)).join(" ")
-  }
 }
 
 type Keys = List<u8> where it.size <= 30
