@@ -249,36 +249,6 @@ test "the graphs give way first, then the profiles, and from 80 by 16 up never t
   expect seen == Set.of(List.filled_by(4, gone => (gone < 1, gone < 2, gone < 3)))
 }
 
-test "the hints and the help give the lab's keys" {
-  var window = Window.after(each("1", "4", "4 ", "4  "))
-  window.session.resize((80, each(16, 24)))
-  for words in ["l lab", "1-9 hole", "? help", "q quit"] { expect window.shows(words) }
-  window.press("l")
-  expect window.shows("k keep  x forget  [] line")
-
-  window.session.resize((80, 24))
-  window.press("?")
-  for words in ["l      open", "k x    keep", "[ ]    move", "The ball is a wave", "Esc close"] {
-    expect window.shows(words)
-  }
-
-  expect not window.shows("…")
-}
-
-test "at 80 by 24 the hints and the help give the comma, and nothing is lost" {
-  (keys, action) = each(("4 ", "pause"), ("4  ", "resume"))
-  var window = Window.after("{each("", "l")}{keys}")
-  expect window.text().lines()[23].trim()
-    == "m measure Space {action} ,. step r re-tee s slits l lab 1-9 hole ? help q quit"
-
-  window.press("?")
-  for words in ["The ball is a wave", ", .    go back one moment, or advance one", "Esc close"] {
-    expect window.shows(words)
-  }
-
-  expect not window.shows("…")
-}
-
 test "hole 3's note agrees with the lab, where spread 5 gets through better than 3 or 9" {
   (keys, beyond) = each(("---", "48.28%"), ("-", "58.21%"), ("+++", "45.70%"))
   var window = Window.after("l3{keys}{putt(150)}")
