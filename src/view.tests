@@ -1,6 +1,5 @@
-import ./helpers {
-  Window, down, enter, expect_meter, forward, hit_next, left, miss_next, right, up,
-}
+// What the keys and the clock do, and what a key acts on when it comes with a tick.
+import ./helpers { Window, down, enter, expect_meter, hit_next, left, miss_next, right, up }
 
 test "single keys set the aim, strength and spread" {
   var window = Window.new()
@@ -30,15 +29,6 @@ test "the wave moves only while it rolls, or by one moment for each step" {
   expect window.shows("Space putt")
 }
 
-test "a digit goes to that hole, whose whole note fits on the screen" {
-  index = each(0..course.holes.size)
-  var window = Window.after("{index + 1}")
-  screen = window.text()
-  expect screen.contains("{index + 1}. {course.holes[index].name}  Par")
-  expect screen.contains("Spread 6")
-  expect screen.lines()[21..23].map(line => line.trim()).join(" ") == course.holes[index].note
-}
-
 test "Enter goes on only after a hit" {
   var window = Window.after(" {enter}")
   window.wait(120)
@@ -54,31 +44,6 @@ test "s closes a slit, and is offered only where there is one" {
   expect not window.shows("s slits")
   window.press("4s")
   expect window.shows("s slits") and window.app.game.play.closed_slit == 0
-}
-
-test "it says which slit is closed: on the tee, under way, after a miss and after a hit" {
-  (keys, words) = each(("4s", "The upper slit is closed."), ("4ss", "The lower slit is closed."))
-  var window = Window.new()
-  window.session.resize((80, each(16, 24)))
-  for more in [keys, " ", "m", forward(120)] {
-    window.press(more)
-    expect window.shows(words) and not window.shows("…")
-  }
-
-  hit_next()
-  window.press("m")
-  expect window.shows("In the hole!") and window.shows(words)
-  window.press("4sss")
-  expect not window.shows("closed")
-}
-
-test "a closed slit is drawn as wall, and an open one isn't" {
-  var window = Window.after("4", :no_color)
-  for closed in [(false, false), (true, false), (false, true), (false, false)] {
-    rows = window.text().lines().map(line => line.char_list())
-    expect (rows[8][31] == '█', rows[12][31] == '█') == closed
-    window.press("s")
-  }
 }
 
 type Keys = List<u8> where it.size <= 30

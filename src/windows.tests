@@ -20,6 +20,15 @@ test "without color at 80 by 18, hole 4 has two openings, and s closes each in t
   }
 }
 
+test "a closed slit is drawn as wall, and an open one isn't" {
+  var window = Window.after("4", :no_color)
+  for closed in [(false, false), (true, false), (false, true), (false, false)] {
+    rows = window.text().lines().map(line => line.char_list())
+    expect (rows[8][31] == '█', rows[12][31] == '█') == closed
+    window.press("s")
+  }
+}
+
 test "without color at 80 by 17, hole 3 has one opening, level with the cup" {
   var window = Window.new((80, 17), :no_color)
   window.press("3")
