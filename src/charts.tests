@@ -1,7 +1,7 @@
 // The lab's profiles and graphs, as they're read off the screen.
 import colors { ColorSupport }
 import ./helpers {
-  Window, forward, in_the_tunnel_cup, miss_next, off_resonance, one_slit_against_two,
+  Window, forward, in_the_tunnel_cup, miss_next, off_resonance, one_slit_against_two, putt,
 }
 
 // Returns the length of each of a putt's bars, from the top, in eighths of a character.
@@ -89,4 +89,15 @@ test "my graph marks each miss, and they move left once it holds 200 moments" {
   window.press(".")
   expect window.graph("Mine").axis == "xx──────────────────"
   expect window.shows("77  miss at 87   276")
+}
+
+test "a column counts up to nine misses, and then shows a plus" {
+  var window = Window.after("l{putt(0)}")
+  for (misses, mark) in [(9, "9"), (1, "+")] {
+    window.press("m".repeat(misses))
+    expect window.graph("Mine").axis == "{mark}{"─".repeat(19)}"
+    rows = window.text().lines()
+    axis = rows.find_where(row => row.contains("{mark}─")) else panic("it has no axis")
+    expect rows[axis + 1].contains(" miss at 0 ")
+  }
 }

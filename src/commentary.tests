@@ -37,3 +37,20 @@ test "it says which slit is closed: on the tee, under way, after a miss and afte
   window.press("4sss")
   expect not window.shows("closed")
 }
+
+test "a closed slit, a refusal and a miss share the two rows" {
+  slit = "The lower slit is closed."
+  missed = "Miss. You measured at 0.00%. {slit}"
+  emptied = "That emptied the cup and scaled the rest of the wave back up to 100%."
+  var window = Window.after("4ss{putt(0)}")
+  for (key, first, second) in [
+    (",", "It can go no further back: this is the start of the putt.", slit),
+    ("m", missed, emptied),
+    (",", missed, "It can go no further back: a measurement can't be undone."),
+    (".", missed, emptied),
+  ] {
+    window.press(key)
+    rows = window.text().lines()
+    expect rows[21].trim_end() == first and rows[22].trim_end() == second
+  }
+}

@@ -1,5 +1,5 @@
 // The hints and the help, which tell the student what the keys do.
-import ./helpers { Window, right }
+import ./helpers { Window, page_down, right }
 
 test "in 80 columns, the hints give the keys that work now, and the open lab adds its own" {
   (pressed, row) = each(
@@ -40,4 +40,16 @@ test "at 80 by 24 the help gives the comma and the lab's keys, and nothing is lo
   }
 
   expect not window.shows("…")
+}
+
+test "at 80 by 16 the help ends at r, and Page Down shows the rest" {
+  var window = Window.new((80, 16))
+  window.press("?")
+  last = window.text().lines().last_where(row => row.bytes.any(byte => byte.is_letter()))
+  expect last?.contains("r      go back to the tee") == true
+
+  window.press(page_down)
+  for words in ["l      open", "k x    keep", "[ ]    move", "Esc close"] {
+    expect window.shows(words)
+  }
 }

@@ -12,6 +12,7 @@ pub const down = "\x1b[B"
 pub const right = "\x1b[C"
 pub const left = "\x1b[D"
 pub const enter = "\r"
+pub const page_down = "\x1b[6~"
 
 // From the usual strength of 5.
 pub const strength_9 = up.repeat(4)

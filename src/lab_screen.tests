@@ -46,6 +46,13 @@ test "the line moves a cell at a time and stops at the rails, and nothing else c
   }
 }
 
+test "the line's label moves to the arrow's left when there's no room on its right" {
+  var window = Window.after("l")
+  expect window.shows("▼ Line at 80")
+  window.press("]".repeat(78))
+  expect window.shows("Line at 158 ▼")
+}
+
 test "[ and ] open the lab as they move the line" {
   (key, line) = each(("[", 79), ("]", 81))
   var window = Window.after(key)
@@ -161,4 +168,16 @@ test "the graphs give way first, then the profiles, and from 80 by 16 up never t
   }
 
   expect seen == Set.of(List.filled_by(4, gone => (gone < 1, gone < 2, gone < 3)))
+}
+
+test "at 46 columns there's no room for the lab, and at 47 there's room for its numbers" {
+  var window = Window.after("l")
+  window.session.resize((46, 24))
+  expect window.text().lines()[1].trim_end() == "No room for the lab"
+  expect window.plan()[0].size == 46 and not window.shows("Moment")
+
+  window.session.resize((47, 24))
+  expect window.number_after("Moment") == 0 and window.number_after("Line at") == 80
+  expect window.readings("Mine") == "0.00% 0.00%"
+  expect not window.shows("└") and not window.shows("Mine in cup")
 }

@@ -95,3 +95,15 @@ test "a miss brings back a peak that's older than the graph" {
   expect window.shows("Miss. You measured at 2.79%.") and window.peak() == "10.95% at 204"
   expect window.shows("221 miss at 420  420")
 }
+
+test "a second miss forgets the peak that rose after the first, and brings back the first's odds" {
+  miss_next(times: 2)
+  var window = Window.after("{past_the_open_cup}{back(20)}m{forward(20)}")
+  expect window.peak() == "50.36% at 95"
+  window.press("{back(11)}m")
+  expect window.shows("Miss. You measured at 43.96%.") and window.peak() == "48.28% at 80"
+
+  window.press(forward(6))
+  expect window.number_after("Moment") == 95 and window.odds() == "16.03%"
+  expect window.peak() == "48.28% at 80" and window.shows("Strokes 2")
+}
