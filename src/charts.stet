@@ -55,7 +55,7 @@ pub fn draw_profiles(edit frame: Frame, all: [Series], lab: Lab) {
 // Draws the meter's graphs, one above the other. Each has a title and an axis, and the moments that
 // they cover are written under the first.
 pub fn draw_graphs(edit frame: Frame, all: [Series]) {
-  width = min(frame.columns, history.span)
+  width = min(frame.columns, history.graph_span)
   height = min((frame.rows - 1) / all.size - 2, tallest_graph)
   graphs = all.map(series => series.play.history.in_columns(width))
   scale = scale_for(F64(graphs.flat_map(graph => graph.map(column => column.chance)).max() else 0))
@@ -92,7 +92,7 @@ table axis_mark(misses: Int) -> Text {
 // doesn't fit is left out whole.
 fn label_moments(edit frame: Frame, row: Int, width: Int, past: History) {
   start = past.first_moment()
-  (first, last) = ("{start}", "{start + history.span - 1}")
+  (first, last) = ("{start}", "{start + history.graph_span - 1}")
   room = width - first.size - last.size
   if room < 1 { return }
   frame.put(0, row, first, dim)

@@ -111,7 +111,7 @@ fn draw_green(
 fn numbers(play: Play, lab: Lab) -> List<Run> {
   var lines: List<Run> = [
     Run { text: "Moment {play.history.moment}", style: Style { bold: true } },
-    Run { text: "Peak at moment {play.history.peak_moment}" },
+    Run { text: "Peak at moment {play.history.peak_to_furthest.moment}" },
     Run { text: table_row("", "In cup", "Beyond"), style: dim },
     Run { text: readings("Mine", play, lab), style: mine_style },
   ]

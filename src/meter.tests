@@ -31,13 +31,17 @@ test "the bar follows the odds: down from the peak, empty after a miss and full 
   var window = Window.after(" ")
   window.wait(160)
   play = copy window.app.game.play
-  expect 1000 < play.chance() < play.history.peak - 500
-  expect_meter(window.text(), play.chance(), play.history.peak)
+  expect 1000 < play.chance() < play.history.peak_to_furthest.chance - 500
+  expect_meter(window.text(), play.chance(), play.history.peak_to_furthest.chance)
 
   is_lucky = each(true, false)
   if is_lucky { hit_next() } else { miss_next() }
   window.press("m")
-  expect_meter(window.text(), if is_lucky { 10_000 } else { 0 }, play.history.peak)
+  expect_meter(
+    window.text(),
+    if is_lucky { 10_000 } else { 0 },
+    play.history.peak_to_furthest.chance,
+  )
   expect window.shows("You measured at {odds.percent(play.chance())}.")
 }
 

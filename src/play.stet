@@ -203,7 +203,11 @@ pub fn Play.tick(edit self) {
     @phase is :rolling
       and identical(@ball, a_moment_later(old @ball, @medium.value))
       and @history.moment == old @history.moment + 1
-      and @history.peak == max(old @history.peak, @chance())
+      and @history.peak_to_furthest.is_after(
+        old @history.peak_to_furthest,
+        @chance(),
+        @history.moment,
+      )
       and @can_undo_tick
       and @trail.last() is some(earlier)
       and identical(earlier.value, Snapshot {
@@ -260,11 +264,14 @@ pub fn Play.step(edit self) {
     @phase is :paused
       and identical(@ball, a_moment_later(old @ball, @medium.value))
       and @history.follows(old @history, @chance())
-      and @history.peak == max(old @history.peak, @chance())
+      and @history.peak_to_furthest.is_after(
+        old @history.peak_to_furthest,
+        @chance(),
+        @history.moment,
+      )
       and @history.furthest == max(old @history.furthest, @history.moment)
   }
 
-  claim if @history.peak == old @history.peak { @history.peak_moment == old @history.peak_moment }
   claim @has_settings_of(old self)
 
   if not @is_under_way() { return }
@@ -291,7 +298,7 @@ pub fn Play.step_back(edit self) {
   }
 
   // The peak, the limits and the settings stay as they were.
-  claim @history.peak == old @history.peak and @history.peak_moment == old @history.peak_moment
+  claim @history.peak_to_furthest == old @history.peak_to_furthest
   claim @history.furthest == old @history.furthest and @history.missed_at == old @history.missed_at
   claim @has_settings_of(old self)
 
@@ -363,14 +370,14 @@ pub fn Play.measure(edit self) {
   }
 
   // A miss leaves no peak from a moment that it has done away with, and none that the graph tops.
-  claim if @is_under_way() { @history.peak_moment <= @history.moment }
+  claim if @is_under_way() { @history.peak_to_furthest.moment <= @history.moment }
   claim if @is_under_way() {
-    every reading in @history.readings { reading.chance <= @history.peak }
+    every reading in @history.readings { reading.chance <= @history.peak_to_furthest.chance }
   }
 
   // A miss's peak is the best reading up to this moment, and a hit leaves the peak alone.
   claim if @is_under_way() {
-    @history.peak == old @history.best and @history.peak_moment == old @history.best_moment
+    @history.peak_to_furthest == old @history.peak_to_now
   } else {
     identical(@history, old @history)
   }

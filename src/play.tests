@@ -63,7 +63,7 @@ test "a tick can be undone once, with its moment and its peak" {
   for _ in 0..110 { play.tick() }  // The odds are still rising.
   before = copy play
   play.tick()
-  expect play.history.peak > before.history.peak
+  expect play.history.peak_to_furthest.chance > before.history.peak_to_furthest.chance
   for _ in 0..2 {
     play.undo_tick()
     expect play.ball == before.ball and play.history == before.history
@@ -95,7 +95,8 @@ test "each step back is the wave of that moment, and as many steps forward resto
   for earlier in reverse waves {
     play.step_back()
     expect play.phase is :paused and play.ball == earlier
-    expect play.history.peak == latest.history.peak and play.strokes == latest.strokes
+    expect play.history.peak_to_furthest.chance == latest.history.peak_to_furthest.chance
+      and play.strokes == latest.strokes
   }
 
   // The trail has the same waves, but its snapshots now know of the furthest moment.
@@ -175,8 +176,9 @@ test "the peak is the first best reading of the moments that no miss has done aw
       read_at.truncate(play.history.moment + 1)
     }
 
-    expect play.history.peak == read_at.max()
-    expect play.history.peak_moment == read_at.find(play.history.peak)
+    expect play.history.peak_to_furthest.chance == read_at.max()
+    expect play.history.peak_to_furthest.moment
+      == read_at.find(play.history.peak_to_furthest.chance)
   }
 }
 
@@ -277,7 +279,7 @@ test "it holds on every hole from the real tee, through misses and with each sli
   for _ in 0..each(0..=hole.slits.size) { play.switch_slit() }
   play.roll()
   for _ in 0..30 { play.act_and_check([:wait, :wait, :miss]) }
-  expect play.strokes == 30 and play.history.peak > 10
+  expect play.strokes == 30 and play.history.peak_to_furthest.chance > 10
 }
 
 // Putts at the two slits after switching them this often, and returns the probability in each row

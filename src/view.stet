@@ -99,7 +99,7 @@ pub fn show(edit app: App, support: ColorSupport, is_painting: Bool) {
 
   claim every picture.draw(_, drawn, _, _) returned _ { identical(drawn, app.game.play) }
   claim every meter.show(chance, peak) returned _ {
-    chance == app.game.play.chance() and peak == app.game.play.history.peak
+    chance == app.game.play.chance() and peak == app.game.play.history.peak_to_furthest.chance
   }
 
   keep_time(edit app, is_painting)
@@ -126,7 +126,7 @@ fn show_hole(app: App, support: ColorSupport, rows: Int) {
     }
   })
 
-  meter.show(play.chance(), play.history.peak)
+  meter.show(play.chance(), play.history.peak_to_furthest.chance)
 
   // If the meter is the last row, term_ui would mark any more with an ellipsis, over its number.
   if rows <= 2 { return }

@@ -122,7 +122,7 @@ test "a key acts on the wave that was last painted, whenever it comes" (presses:
     play = expected.play
     screen = window.text()
     expect window.app.game.play.ball == play.ball and window.app.game.play.phase == play.phase
-    expect_meter(screen, play.chance(), play.history.peak)
+    expect_meter(screen, play.chance(), play.history.peak_to_furthest.chance)
     expect screen.contains("{play.hole.name}  Par {play.hole.par}  Strokes {play.strokes} ")
     expect screen.contains("Paused") == (play.phase is :paused)
     expect screen.contains("You measured at") == (play.measured is not none)
