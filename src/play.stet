@@ -19,6 +19,16 @@ spec fn Snapshot.leads_to(self, ball: Wave, later: History, medium: Medium, lawn
     and later.follows(@history, chance_in_cup(ball, lawn))
 }
 
+// The way back from this moment. A new putt and a measurement each start an empty one.
+pub type Trail {
+  // The latest moments before this one, oldest first.
+  snapshots: List<Frozen<Snapshot>> = [],
+  // Whether nothing has happened since the latest tick.
+  can_undo_tick: Bool = false,
+  // Why a step back was refused, until the wave next changes.
+  pub readonly stopped_by: Limit? = none,
+}
+
 pub type Play {
   pub readonly hole: Hole,
   // These two are large and seldom change, and the view copies a Play at every event.
@@ -35,11 +45,7 @@ pub type Play {
   pub readonly history: History,
   // The latest measurement of this putt.
   pub readonly measured: Measurement? = none,
-  // Why a step back was refused, until the wave next changes.
-  pub readonly stopped_by: Limit? = none,
-  // The latest moments before this one, oldest first. None is from before a measurement.
-  trail: List<Frozen<Snapshot>> = [],
-  can_undo_tick: Bool = false,
+  pub readonly trail: Trail = Trail {},
 }
   // The green that's drawn and the one that the wave rolls on are both this hole's, with the slit
   // that's closed now.
@@ -54,8 +60,7 @@ pub type Play {
     identical(@ball, Wave.new(@shot.packet(@hole.tee), @lawn.value))
       and identical(@history, History.new())
       and @measured is none
-      and @stopped_by is none
-      and @trail.is_empty()
+      and identical(@trail, Trail {})
   }
 
   // Until it's measured, the wave depends only on the hole, the settings and the moment.
@@ -67,8 +72,8 @@ pub type Play {
   claim if @phase is :sunk { @measured is not none }
 
   // The trail is the moments just before this one.
-  claim every at, earlier in @trail {
-    earlier.history.moment == @history.moment - @trail.size + at
+  claim every at, earlier in @trail.snapshots {
+    earlier.history.moment == @history.moment - @trail.snapshots.size + at
       and earlier.ball.is_outside_walls(@lawn.value)
       and if @measured is none {
         identical(earlier.ball, moments_later(@start.value, @medium.value, earlier.history.moment))
@@ -76,24 +81,34 @@ pub type Play {
   }
 
   // Each of them leads to the next with no measurement between, so a measurement is never undone.
-  claim every at in 1..@trail.size {
-    @trail[at - 1].leads_to(@trail[at].ball, @trail[at].history, @medium.value, @lawn.value)
+  claim every at in 1..@trail.snapshots.size {
+    @trail.snapshots[at - 1].leads_to(
+      @trail.snapshots[at].ball,
+      @trail.snapshots[at].history,
+      @medium.value,
+      @lawn.value,
+    )
   }
 
-  claim if @trail.last() is some(earlier) {
+  claim if @trail.snapshots.last() is some(earlier) {
     earlier.leads_to(@ball, @history, @medium.value, @lawn.value)
   }
 
-  // It has every moment that the putt can go back to, even if a tick is undone, and stays short.
-  claim if @is_under_way() { @history.moment - @trail.size <= @history.earliest() }
-  claim if @can_undo_tick {
+  // It has every moment that the putt can go back to, even if a tick is undone.
+  claim if @is_under_way() {
+    @history.moment - @trail.snapshots.size <= @history.earliest()
+  }
+  claim if @trail.can_undo_tick {
     @phase is :rolling
-      and @trail.last() is some(earlier)
-      and @history.moment - @trail.size <= earlier.history.earliest()
+      and @trail.snapshots.last() is some(earlier)
+      and @history.moment - @trail.snapshots.size <= earlier.history.earliest()
   }
 
-  claim @trail.size <= 101
-  claim if @stopped_by is not none { @is_under_way() }
+  // It holds the 100 moments that are in reach, and one more in case a tick is undone. The sum is
+  // written out, so that `history.reach` can't move it.
+  claim @trail.snapshots.size <= 101
+
+  claim if @trail.stopped_by is not none { @is_under_way() }
 
   // Only a measurement costs a stroke or finishes the hole, and nothing changes a finished one.
   claim every method except [measure] {
@@ -162,9 +177,7 @@ pub fn Play.return_to_tee(edit self) {
   @phase = :aiming
   @history = History.new()
   @measured = none
-  @stopped_by = none
-  @trail.clear()
-  @can_undo_tick = false
+  @trail = Trail {}
 }
 
 pub fn Play.can_switch_slit(self) -> Bool { @phase is not :sunk and not @hole.slits.is_empty() }
@@ -187,12 +200,16 @@ pub fn Play.roll(edit self) {
 
 pub fn Play.pause(edit self) {
   claim if (old self).is_under_way() {
-    identical(self, Play { ..old self, phase: :paused, can_undo_tick: false })
+    identical(self, Play {
+      ..old self,
+      phase: :paused,
+      trail: Trail { ..old @trail, can_undo_tick: false },
+    })
   }
 
   if @phase is not :rolling { return }
   @phase = :paused
-  @can_undo_tick = false
+  @trail.can_undo_tick = false
 }
 
 // Lets a moment pass on the clock.
@@ -208,26 +225,26 @@ pub fn Play.tick(edit self) {
         @chance(),
         @history.moment,
       )
-      and @can_undo_tick
-      and @trail.last() is some(earlier)
+      and @trail.can_undo_tick
+      and @trail.snapshots.last() is some(earlier)
       and identical(earlier.value, Snapshot {
         ball: old @ball,
         history: old @history,
-        stopped_by: old @stopped_by,
+        stopped_by: old @trail.stopped_by,
       })
   }
 
   if @phase is not :rolling { return }
 
   // The trail holds one moment more than can be reached, in case this tick is undone.
-  if @trail.size > history.reach { _ = @trail.remove(0) }
-  @trail.push(Frozen.of(Snapshot {
+  if @trail.snapshots.size > history.reach { _ = @trail.snapshots.remove(0) }
+  @trail.snapshots.push(Frozen.of(Snapshot {
     ball: copy @ball,
     history: copy @history,
-    stopped_by: @stopped_by.take(),
+    stopped_by: @trail.stopped_by.take(),
   }))
 
-  @can_undo_tick = true
+  @trail.can_undo_tick = true
   @ball.advance(@medium.value)
   @history.add_moment(chance_in_cup(@ball, @lawn.value))
 }
@@ -238,23 +255,21 @@ pub fn Play.undo_tick(edit self) {
     ..old self,
     ball: @ball,
     history: @history,
-    stopped_by: @stopped_by,
-    trail: @trail,
-    can_undo_tick: false,
+    trail: Trail { ..@trail, can_undo_tick: false },
   })
 
-  claim if old @can_undo_tick and (old @trail).last() is some(earlier) {
+  claim if old @trail.can_undo_tick and (old @trail.snapshots).last() is some(earlier) {
     identical(@ball, earlier.ball) and identical(@history, earlier.history)
   } else {
     identical(self, old self)
   }
 
-  if not @can_undo_tick { return }
-  @can_undo_tick = false
-  earlier = @trail.pop() else panic("a tick leaves a snapshot")
+  if not @trail.can_undo_tick { return }
+  @trail.can_undo_tick = false
+  earlier = @trail.snapshots.pop() else panic("a tick leaves a snapshot")
   @ball = earlier.ball
   @history = earlier.history
-  @stopped_by = earlier.stopped_by
+  @trail.stopped_by = earlier.stopped_by
 }
 
 // Moves the wave on by one moment, and holds it there.
@@ -285,14 +300,14 @@ pub fn Play.step_back(edit self) {
   claim if not (old self).is_under_way() { identical(self, old self) }
   claim if (old self).is_under_way() and old @history.moment > (old @history).earliest() {
     @phase is :paused
-      and @stopped_by is none
+      and @trail.stopped_by is none
       and (old @history).follows(@history, (old self).chance())
       and identical(old @ball, a_moment_later(@ball, @medium.value))
   }
 
   claim if (old self).is_under_way() and old @history.moment <= (old @history).earliest() {
     @phase is :paused
-      and @stopped_by is not none
+      and @trail.stopped_by is not none
       and identical(@ball, old @ball)
       and identical(@history, old @history)
   }
@@ -304,9 +319,9 @@ pub fn Play.step_back(edit self) {
 
   if not @is_under_way() { return }
   @pause()
-  @stopped_by = @history.limit()
-  if @stopped_by is not none { return }
-  earlier = @trail.pop() else panic("the trail goes back to the limit")
+  @trail.stopped_by = @history.limit()
+  if @trail.stopped_by is not none { return }
+  earlier = @trail.snapshots.pop() else panic("the trail goes back to the limit")
   @ball = earlier.ball
   @history.go_back(earlier.history)
 }
@@ -391,18 +406,14 @@ pub fn Play.measure(edit self) {
     strokes: @strokes,
     history: @history,
     measured: @measured,
-    stopped_by: none,
-    trail: @trail,
-    can_undo_tick: false,
+    trail: Trail { snapshots: @trail.snapshots, can_undo_tick: false, stopped_by: none },
   })
 
   if not @is_under_way() { return }
   chance = @chance()
   is_hit = odds.draw(chance)
   @strokes += 1
-  @stopped_by = none
-  @trail.clear()
-  @can_undo_tick = false
+  @trail = Trail {}
   @measured = Measurement { chance, is_hit }
   @ball.collapse(@lawn.value, was_in_cup: is_hit)
   if is_hit { @phase = :sunk } else { @history.add_miss() }

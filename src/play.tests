@@ -101,8 +101,8 @@ test "each step back is the wave of that moment, and as many steps forward resto
 
   // The trail has the same waves, but its snapshots now know of the furthest moment.
   for _ in 0..steps { play.step() }
-  expect play == Play { ..latest, trail: play.trail }
-  expect play.trail.map(it => it.ball) == latest.trail.map(it => it.ball)
+  expect play == Play { ..latest, trail: Trail { ..latest.trail, snapshots: play.trail.snapshots } }
+  expect play.trail.snapshots.map(it => it.ball) == latest.trail.snapshots.map(it => it.ball)
 }
 
 test "the round trip that's proved does return, from as far back as a putt can go" {

@@ -289,7 +289,7 @@ fn header(play: Play, index: Int) {
 
 fn commentary(play: Play) {
   slit = play.closed_slit.map(index => " The {course.slit_names[index]} slit is closed.") else ""
-  refusal = play.stopped_by.map(limit => "It can go no further back: {reason_for(limit)}.")
+  refusal = play.trail.stopped_by.map(limit => "It can go no further back: {reason_for(limit)}.")
   measured = play.measured else {
     if refusal is some(words) {
       labels.show(words, style: bold)
