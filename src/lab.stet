@@ -60,8 +60,8 @@ pub fn Lab.keep(edit self, play: Play) {
 
 pub fn Lab.forget(edit self) { @kept = none }
 
-// Brings the kept putt to a moment. The student's only goes on by one or back to the tee, or else
-// takes back a tick, a step or both. So this takes one moment's work at most.
+// Brings the kept putt to any moment, by the cheapest way that gets there. An event only moves the
+// student's putt by a moment or two, or back to the tee, so this takes one moment's work at most.
 pub fn Lab.follow(edit self, moment: Int) {
   require moment >= 0
 
@@ -69,9 +69,19 @@ pub fn Lab.follow(edit self, moment: Int) {
   claim if @kept is some(putt) { putt.history.moment == moment }
 
   edit kept = @kept else return
+
+  // If the kept putt's last move was a tick, it takes that back. This serves when the student's
+  // tick was undone, and for the first `,` after going forward.
   if kept.history.moment > moment { kept.undo_tick() }
+
+  // This serves for any other `,`, and for one that came with an undone tick. Moment 0 is left to
+  // the next line, since the student may have gone back to the tee.
   if kept.history.moment == moment + 1 and moment > 0 { kept.step_back() }
+
+  // This serves for `r`, `s` and a `,` to moment 0. For a longer way back, which no key asks for,
+  // the loop then plays the putt again.
   if kept.history.moment > moment { kept.return_to_tee() }
+
   while kept.history.moment < moment {
     kept.roll()
     kept.tick()

@@ -13,12 +13,6 @@ pub data Measurement { chance: Odds, is_hit: Bool }
 // The putt as it was when a tick came.
 data Snapshot { ball: Wave, history: History, stopped_by: Limit? }
 
-// Whether one tick after this snapshot, the putt has this wave and this history's readings.
-spec fn Snapshot.leads_to(self, ball: Wave, later: History, medium: Medium, lawn: Green) -> Bool {
-  identical(ball, a_moment_later(@ball, medium))
-    and later.follows(@history, chance_in_cup(ball, lawn))
-}
-
 // The way back from this moment. A new putt and a measurement each start an empty one.
 pub type Trail {
   // The latest moments before this one, oldest first.
@@ -326,35 +320,6 @@ pub fn Play.step_back(edit self) {
   @history.go_back(earlier.history)
 }
 
-// Stepping back and then forward by as many moments leaves the wave, the peak and all the meter's
-// readings as they were. This is here for its claim. It's no `proof fn`, since a step can panic.
-pub fn back_and_forward(edit play: Play, moments: Int) {
-  proved require play.is_under_way(), 0 <= moments <= play.history.moment - play.history.earliest()
-
-  claim identical(play.ball, old play.ball) and identical(play.history, old play.history)
-  claim play.is_under_way() and play.has_settings_of(old play)
-
-  if moments == 0 { return }
-  play.step_back()
-  back_and_forward(edit play, moments - 1)
-  play.step()
-}
-
-// `Wave.advance`, in a form that a claim can call.
-fn a_moment_later(take ball: Wave, medium: Medium) -> Wave {
-  ball.advance(medium)
-  ball
-}
-
-spec fn moments_later(start: Wave, medium: Medium, moments: Int) -> Wave {
-  if moments <= 0 { return start }
-  a_moment_later(moments_later(start, medium, moments - 1), medium)
-}
-
-pub spec fn Play.has_settings_of(self, other: Play) -> Bool {
-  identical(@hole, other.hole) and @shot == other.shot and @closed_slit == other.closed_slit
-}
-
 // Spends a stroke to ask whether the ball is in the cup.
 pub fn Play.measure(edit self) {
   claim if old @phase is :aiming | :sunk {
@@ -417,4 +382,41 @@ pub fn Play.measure(edit self) {
   @measured = Measurement { chance, is_hit }
   @ball.collapse(@lawn.value, was_in_cup: is_hit)
   if is_hit { @phase = :sunk } else { @history.add_miss() }
+}
+
+// The rest of this file is only for claims.
+
+pub spec fn Play.has_settings_of(self, other: Play) -> Bool {
+  identical(@hole, other.hole) and @shot == other.shot and @closed_slit == other.closed_slit
+}
+
+// Whether one tick after this snapshot, the putt has this wave and this history's readings.
+spec fn Snapshot.leads_to(self, ball: Wave, later: History, medium: Medium, lawn: Green) -> Bool {
+  identical(ball, a_moment_later(@ball, medium))
+    and later.follows(@history, chance_in_cup(ball, lawn))
+}
+
+// `Wave.advance`, in a form that a claim can call.
+fn a_moment_later(take ball: Wave, medium: Medium) -> Wave {
+  ball.advance(medium)
+  ball
+}
+
+spec fn moments_later(start: Wave, medium: Medium, moments: Int) -> Wave {
+  if moments <= 0 { return start }
+  a_moment_later(moments_later(start, medium, moments - 1), medium)
+}
+
+// Stepping back and then forward by as many moments leaves the wave, the peak and all the meter's
+// readings as they were. This is here for its claim. It's no `proof fn`, since a step can panic.
+pub fn back_and_forward(edit play: Play, moments: Int) {
+  proved require play.is_under_way(), 0 <= moments <= play.history.moment - play.history.earliest()
+
+  claim identical(play.ball, old play.ball) and identical(play.history, old play.history)
+  claim play.is_under_way() and play.has_settings_of(old play)
+
+  if moments == 0 { return }
+  play.step_back()
+  back_and_forward(edit play, moments - 1)
+  play.step()
 }
