@@ -1,5 +1,3 @@
-// The two rows of words under the meter.
-import ./course
 import ./helpers { Window, forward, hit_next, putt }
 
 test "a digit goes to that hole, whose whole note fits on the screen" {

@@ -2,16 +2,15 @@
 import colors { ColorSupport }
 import extra/term_ui as ui
 import extra/tui { Run, Style }
+import ./commentary
 import ./course
 import ./game { Game }
 import ./help
 import ./hints
-import ./history { Limit }
 import ./lab { Lab }
 import ./lab_view
 import ./labels
 import ./meter
-import ./odds
 import ./picture
 import ./play { Phase, Play }
 import ./scorecard
@@ -130,7 +129,7 @@ fn show_hole(app: App, support: ColorSupport, rows: Int) {
 
   // If the meter is the last row, term_ui would mark any more with an ellipsis, over its number.
   if rows <= 2 { return }
-  ui.column(height: :fixed(2), () => commentary(play))
+  commentary.show(play)
   slit_hint: List<Text> = if play.can_switch_slit() { ["s slits"] } else { [] }
   key_hints(phase_hints(play.phase) + slit_hint + ["l lab", "1-9 hole", "? help", "q quit"])
 }
@@ -285,38 +284,6 @@ fn header(play: Play, index: Int) {
     gap = " ".repeat(max(columns - labels.width(left) - settings.char_count(), 0))
     left + [Run { text: gap + settings, style: Style { dim: play.phase is not :aiming } }]
   })
-}
-
-fn commentary(play: Play) {
-  slit = play.closed_slit.map(index => " The {course.slit_names[index]} slit is closed.") else ""
-  refusal = play.trail.stopped_by.map(limit => "It can go no further back: {reason_for(limit)}.")
-  measured = play.measured else {
-    if refusal is some(words) {
-      labels.show(words, style: bold)
-      return labels.show(slit.trim(), style: bold)
-    }
-
-    if slit.is_empty() { return ui.text(play.hole.note) }
-    closed = Run { text: slit.trim(), style: bold }
-    return ui.styled_text([closed, Run { text: " {course.one_slit_note}" }])
-  }
-
-  outcome = "You measured at {odds.percent(measured.chance)}.{slit}"
-  if measured.is_hit {
-    labels.show("In the hole! {outcome}", style: Style { color: :green, bold: true })
-    strokes = play.strokes.with_noun("stroke", "strokes")
-    labels.show("That's {scorecard.verdict(play.strokes, play.hole.par)}, with {strokes}.")
-  } else {
-    labels.show("Miss. {outcome}", style: Style { color: :red, bold: true })
-    if refusal is some(words) { return labels.show(words, style: bold) }
-    labels.show("That emptied the cup and scaled the rest of the wave back up to 100%.")
-  }
-}
-
-table reason_for(limit: Limit) -> Text {
-  :start        => "this is the start of the putt"
-  :miss         => "a measurement can't be undone"
-  :out_of_reach => "this is {history.reach} moments behind the furthest it reached"
 }
 
 // Each hint is a key and what it does.
