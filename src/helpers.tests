@@ -2,8 +2,9 @@
 import colors { ColorSupport }
 import extra/term_ui as ui
 import extra/tui { Frame }
+import ./app { App }
 import ./palette { Pixel }
-import ./view { App }
+import ./view
 
 // Keys
 

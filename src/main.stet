@@ -6,8 +6,9 @@ import io
 import screen_io { ScreenIo }
 import terminal
 import extra/term_ui as ui
+import ./app { App }
 import ./painting { Painting, WatchedScreen }
-import ./view { App }
+import ./view
 
 // Mini golf in which the ball is a quantum wave.
 data Options is cli.Cli {}

@@ -1,5 +1,4 @@
 // What the help and the scorecard have in common, as boxes that hide the game.
-import extra/tui
 import ./helpers { Window, enter, putt, strength_9 }
 
 test "time stands still behind the help and the scorecard, and nothing is measured" {

@@ -1,25 +1,23 @@
 // What the screen shows, and what each key does.
 import colors { ColorSupport }
 import extra/term_ui as ui
-import extra/tui { Run, Style }
+import extra/tui
+import ./app { App }
 import ./commentary
 import ./course
 import ./game { Game }
-import ./help
+import ./header
 import ./hints
 import ./lab { Lab }
 import ./lab_view
-import ./labels
 import ./meter
 import ./picture
-import ./play { Phase, Play }
-import ./scorecard
+import ./play { Play }
+import ./sheets
 import ./shot { Adjustment }
 
 // How long a moment lasts on the clock.
 const tick = 33ms
-
-const bold = Style { bold: true }
 
 const adjustment_keys: List<(tui.Key, Adjustment)> = [
   (:left, :turn_left),
@@ -30,18 +28,6 @@ const adjustment_keys: List<(tui.Key, Adjustment)> = [
   (:char('='), :wider),
   (:char('-'), :narrower),
 ]
-
-pub type App {
-  pub game: Game,
-  is_lab_open: Bool = false,
-  sheet: Sheet? = none,
-  ticked_at: Duration? = none,
-}
-
-// A page that hides the game. Time stands still behind it.
-type Sheet = help | scorecard
-
-pub fn App.new() -> App { App { game: Game.new() } }
 
 // This runs again after every key or timer, so change the state only inside a handler, such as
 // `if ui.is_pressed(…)` or `if ui.every(…)`. `is_painting` says that the terminal is still taking
@@ -111,12 +97,12 @@ pub fn show(edit app: App, support: ColorSupport, is_painting: Bool) {
 
   // A sheet has the screen to itself, since its edge could cut through any number behind it.
   if app.sheet is none { ui.with_size((_, rows) => show_hole(app, support, rows)) }
-  show_sheet(edit app)
+  sheets.show(edit app)
 }
 
 fn show_hole(app: App, support: ColorSupport, rows: Int) {
   play = app.game.play
-  header(play, app.game.index)
+  header.show(play, app.game.index)
   ui.canvas((edit frame) => {
     if app.is_lab_open {
       lab_view.draw(edit frame, play, app.game.lab, support)
@@ -130,8 +116,7 @@ fn show_hole(app: App, support: ColorSupport, rows: Int) {
   // If the meter is the last row, term_ui would mark any more with an ellipsis, over its number.
   if rows <= 2 { return }
   commentary.show(play)
-  slit_hint: List<Text> = if play.can_switch_slit() { ["s slits"] } else { [] }
-  key_hints(phase_hints(play.phase) + slit_hint + ["l lab", "1-9 hole", "? help", "q quit"])
+  hints.show(hints.for_play(play))
 }
 
 // term_ui can deliver a tick that it won't paint before the next key, which would then measure at
@@ -244,54 +229,3 @@ fn handle_course_keys(edit app: App) {
   if ui.is_pressed(:char('?')) { app.sheet = :help }
   if ui.is_pressed(:char('q')) { ui.quit() }
 }
-
-fn show_sheet(edit app: App) {
-  claim identical(app.game, old app.game)
-
-  sheet = app.sheet else return
-  (title, columns) = match sheet {
-    :help => ("Quantum Mini Golf", 72)
-    :scorecard => ("Scorecard", 52)
-  }
-
-  ui.dialog("sheet", title, width: :fixed(columns), () => {
-    match sheet {
-      :help => help.show()
-      :scorecard => scorecard.show(app.game)
-    }
-
-    key_hints(["Esc close", "q quit"])
-    for key in [tui.Key.escape, :enter, :char(' '), :char('c'), :char('?')] {
-      if ui.is_pressed(key) { app.sheet = none }
-    }
-
-    if ui.is_pressed(:char('q')) { ui.quit() }
-  })
-}
-
-fn header(play: Play, index: Int) {
-  labels.show_runs(columns => {
-    var left: List<Run> = [
-      Run { text: "{index + 1}. {play.hole.name}", style: bold },
-      Run { text: "  Par {play.hole.par}  Strokes {play.strokes}  " },
-    ]
-
-    if play.phase is :paused {
-      left.append([Run { text: " Paused ", style: Style { reverse: true } }, Run { text: "  " }])
-    }
-
-    settings = "Aim {play.shot.aim}°  Strength {play.shot.strength}  Spread {play.shot.spread}"
-    gap = " ".repeat(max(columns - labels.width(left) - settings.char_count(), 0))
-    left + [Run { text: gap + settings, style: Style { dim: play.phase is not :aiming } }]
-  })
-}
-
-// Each hint is a key and what it does.
-table phase_hints(phase: Phase) -> List<Text> {
-  :aiming  => ["←→ aim", "↑↓ strength", "-+ spread", "Space putt"]
-  :rolling => ["m measure", "Space pause", ",. step", "r re-tee"]
-  :paused  => ["m measure", "Space resume", ",. step", "r re-tee"]
-  :sunk    => ["Enter go on", "c scorecard"]
-}
-
-fn key_hints(shown: [Text]) { labels.show_runs(columns => hints.runs(shown, columns)) }
