@@ -41,9 +41,13 @@ pub fn Game.score(self, index: HoleIndex) -> Score {
   Score { spent: 0, best: min(@play.strokes, recorded.best else @play.strokes) }
 }
 
+pub spec fn Game.has_scores_of(self, other: Game) -> Bool {
+  every hole in 0..course.holes.size { @score(hole) == other.score(hole) }
+}
+
 pub fn Game.go_to(edit self, index: HoleIndex) {
   // Walking around the course changes no score.
-  claim every hole in 0..course.holes.size { @score(hole) == (old self).score(hole) }
+  claim @has_scores_of(old self)
 
   // Nobody sheds strokes by leaving a hole and coming back.
   claim if old @play.phase is not :sunk { @card[old @index].spent == old @play.strokes }

@@ -1,5 +1,6 @@
 // What the keys and the clock do, and what a key acts on when it comes with a tick.
-import ./helpers { Window, down, enter, expect_meter, hit_next, left, miss_next, right, up }
+import ./helpers { Window, down, enter, expect_meter, hit_next, left, miss_next, right, tick, up }
+import ./shot
 
 test "single keys set the aim, strength and spread" {
   var window = Window.new()
