@@ -47,7 +47,7 @@ pub fn draw(edit frame: Frame, play: Play, lab: Lab, support: ColorSupport) {
   if layout.green < least_green_columns {
     frame.put(0, 0, "No room for the lab", dim)
     draw_part(edit frame, (0, 1), (frame.columns, max(frame.rows - 1, 0)), (edit part) => {
-      picture.draw(edit part, play, support)
+      _ = picture.draw(edit part, play, support)
     })
 
     return
@@ -60,7 +60,9 @@ pub fn draw(edit frame: Frame, play: Play, lab: Lab, support: ColorSupport) {
 
   place = draw_green(edit frame, layout.green, play, lab.line, support)
   if layout.profiles is some(columns) {
-    draw_part(edit frame, (layout.green + 1, place.top), (columns, place.rows + 2), (edit part) => {
+    // The bars are level with the green's rows, between a row of names and one of scales.
+    corner = (layout.green + 1, place.top - 1)
+    draw_part(edit frame, corner, (columns, place.rows + 2), (edit part) => {
       charts.draw_profiles(edit part, all, lab)
     })
   }
@@ -81,8 +83,8 @@ fn draw_part(edit frame: Frame, corner: (Int, Int), size: (Int, Int), paint: fn(
   frame.put_frame(corner.0, corner.1, part)
 }
 
-// Draws the green at the left of the frame, and leaves a row above it and one below for labels. The
-// row above is the `top` of the place that it returns.
+// Draws the green at the left of the frame, with the line's label in the row above it and the lab's
+// keys in the row below. Returns where the green is.
 fn draw_green(
   edit frame: Frame,
   columns: Int,
@@ -91,19 +93,19 @@ fn draw_green(
   support: ColorSupport,
 ) -> picture.Place {
   var area = Frame.new((columns, max(frame.rows - 2, 0)))
-  picture.draw(edit area, play, support, line)
+  in_area = picture.draw(edit area, play, support, line)
   frame.put_frame(0, 1, area)
+  place = picture.Place { ..in_area, top: in_area.top + 1 }
 
-  place = picture.place(area, play.lawn.value)
   arrow = place.column_of(play.lawn.value, line)
   label = "Line at {line}"
   label_left = if arrow + 2 + label.size <= columns { arrow + 2 } else { arrow - 1 - label.size }
-  frame.put(arrow, place.top, "▼", Style { bold: true })
-  frame.put(label_left, place.top, label, Style {})
+  frame.put(arrow, place.top - 1, "▼", Style { bold: true })
+  frame.put(label_left, place.top - 1, label, Style {})
 
   keep_hint: List<Text> = if play.phase is :sunk { [] } else { ["k keep"] }
   keys = hints.runs(keep_hint + ["x forget", "[] line"], columns)
-  frame.put_row(0, place.top + place.rows + 1, keys)
+  frame.put_row(0, place.top + place.rows, keys)
   place
 }
 

@@ -15,26 +15,27 @@ const max_stretch = 1.5
 // A slope is drawn as bands of two shades, each this much higher than the last.
 const contour_step = 0.1
 
-// The size of the picture, in pixels.
-data Viewport { columns: Int, rows: Int }
+// Where the picture is in a frame, in characters.
+pub data Place { left: Int = 0, top: Int = 0, columns: Int, rows: Int }
 
-fn Viewport.fitting(frame: Frame) -> Viewport {
+fn Place.pixel_rows(self) -> Int { 2 * @rows }
+
+// The picture is as large as it can be, and in the middle.
+fn Place.fitting(frame: Frame, lawn: Green) -> Place {
   shape = F64(green.width) / F64(green.depth)
   widest = F64(frame.rows * 2) * shape * max_stretch
   tallest = F64(frame.columns) / shape * max_stretch
-  Viewport {
-    columns: widest.to_int_clamped(0, frame.columns),
-    rows: 2 * (tallest / 2.0).to_int_clamped(0, frame.rows),
-  }
+  columns = trimmed_width(widest.to_int_clamped(0, frame.columns), lawn)
+  rows = (tallest / 2.0).to_int_clamped(0, frame.rows)
+  Place { left: (frame.columns - columns) / 2, top: (frame.rows - rows) / 2, columns, rows }
 }
 
 // Gives up a column if that's what it takes to keep every edge within one of its true place. Echo
 // Chamber's barriers need that at 72 columns, which is the width in a window of 17 rows.
-fn Viewport.trimmed_for(self, lawn: Green) -> Viewport {
+fn trimmed_width(columns: Int, lawn: Green) -> Int {
   across = bands.across(lawn)
-  widths = [@columns, @columns - 1]
-  columns = widths.first_where(width => bands.fit_closely(across, width, green.width)) else @columns
-  Viewport { columns, rows: @rows }
+  widths = [columns, columns - 1]
+  widths.first_where(width => bands.fit_closely(across, width, green.width)) else columns
 }
 
 // Returns the first cell and the end of the cells that a pixel covers along one axis. That's at
@@ -89,13 +90,13 @@ fn most_prominent(lawn: Green, columns: (Int, Int), rows: (Int, Int), is_solid: 
 
 // Returns what each pixel shows besides the wave, as a list of rows. Walls and barriers are drawn
 // by their bands, over ground that stays in its true place.
-fn surfaces_of(lawn: Green, viewport: Viewport, support: ColorSupport) -> List<List<Surface>> {
+fn surfaces_of(lawn: Green, place: Place, support: ColorSupport) -> List<List<Surface>> {
   tall = if palette.splits_characters(support) { 1 } else { 2 }
-  columns = cells_shown(bands.across(lawn), viewport.columns, green.width)
-  rows = cells_shown(bands.down(lawn), viewport.rows / tall, green.depth)
-  List.filled_by(viewport.rows, y => List.filled_by(viewport.columns, x => {
-    columns_under = cells_under(x, viewport.columns, green.width)
-    rows_under = cells_under(y, viewport.rows, green.depth)
+  columns = cells_shown(bands.across(lawn), place.columns, green.width)
+  rows = cells_shown(bands.down(lawn), place.pixel_rows() / tall, green.depth)
+  List.filled_by(place.pixel_rows(), y => List.filled_by(place.columns, x => {
+    columns_under = cells_under(x, place.columns, green.width)
+    rows_under = cells_under(y, place.pixel_rows(), green.depth)
     palette.more_prominent(
       most_prominent(lawn, columns[x], rows[y / tall], is_solid: true),
       most_prominent(lawn, columns_under, rows_under, is_solid: false),
@@ -137,12 +138,12 @@ fn glow(density: F64, typical: F64) -> Glow {
 }
 
 // Returns the picture's pixels, as a list of rows.
-fn pixels_of(play: Play, viewport: Viewport, support: ColorSupport) -> List<List<Pixel>> {
-  x_scale = F64(viewport.columns) / F64(green.width)
-  y_scale = F64(viewport.rows) / F64(green.depth)
+fn pixels_of(play: Play, place: Place, support: ColorSupport) -> List<List<Pixel>> {
+  x_scale = F64(place.columns) / F64(green.width)
+  y_scale = F64(place.pixel_rows()) / F64(green.depth)
   typical = typical_density(play.ball)
-  surfaces = surfaces_of(play.lawn.value, viewport, support)
-  var pixels = List.filled_by(viewport.rows, y => List.filled_by(viewport.columns, x => {
+  surfaces = surfaces_of(play.lawn.value, place, support)
+  var pixels = List.filled_by(place.pixel_rows(), y => List.filled_by(place.columns, x => {
     center = Point { x: (F64(x) + 0.5) / x_scale, y: (F64(y) + 0.5) / y_scale }
     Pixel { surface: surfaces[y][x], glow: glow(density_at(play.ball, center), typical) }
   }))
@@ -151,7 +152,7 @@ fn pixels_of(play: Play, viewport: Viewport, support: ColorSupport) -> List<List
     for dot in aim_line(play) {
       x = (dot.x * x_scale).floor().to_int_clamped()
       y = (dot.y * y_scale).floor().to_int_clamped()
-      if 0 <= x < viewport.columns and 0 <= y < viewport.rows {
+      if 0 <= x < place.columns and 0 <= y < place.pixel_rows() {
         pixels[y][x].surface = palette.more_prominent(pixels[y][x].surface, :aim)
       }
     }
@@ -160,25 +161,16 @@ fn pixels_of(play: Play, viewport: Viewport, support: ColorSupport) -> List<List
   pixels
 }
 
-// Where the picture is in a frame, in characters.
-pub data Place { left: Int, top: Int, columns: Int, rows: Int }
-
-pub fn place(frame: Frame, lawn: Green) -> Place {
-  viewport = Viewport.fitting(frame).trimmed_for(lawn)
-  (columns, rows) = (viewport.columns, viewport.rows / 2)
-  Place { left: (frame.columns - columns) / 2, top: (frame.rows - rows) / 2, columns, rows }
-}
-
 // A line runs between two columns of cells. It's drawn on the right one, unless only the left is
 // clear.
-fn cells_beside(lawn: Green, line: Int) -> Int {
+fn cell_under_line(lawn: Green, line: Int) -> Int {
   if lawn.is_clear(line - 1) and not lawn.is_clear(line) { line - 1 } else { line }
 }
 
 // The frame's column for the lab's line. Walls and barriers may be drawn a little out of place, so
 // it moves with them, to stay on its true side of each.
 pub fn Place.column_of(self, lawn: Green, line: Int) -> Int {
-  cell = cells_beside(lawn, line)
+  cell = cell_under_line(lawn, line)
   true_column = (2 * cell + 1) * @columns / (2 * green.width)
   across = bands.across(lawn)
   starts = bands.place(across, @columns, green.width) else return @left + true_column
@@ -186,27 +178,29 @@ pub fn Place.column_of(self, lawn: Green, line: Int) -> Int {
   @left + true_column.clamp(starts[at], starts[at + 1] - 1)
 }
 
-// `line` is the lab's. It's dashed, so that the green shows between two barriers that it parts, and
-// left out inside a wall, where it would seem to close an opening.
-pub fn draw(edit frame: Frame, play: Play, support: ColorSupport, line: Int? = none) {
+// Returns where it drew. `line` is the lab's. It's dashed, so that the green shows between two
+// barriers that it parts, and left out inside a wall, where it would seem to close an opening.
+pub fn draw(edit frame: Frame, play: Play, support: ColorSupport, line: Int? = none) -> Place {
   lawn = play.lawn.value
-  area = place(frame, lawn)
-  pixels = pixels_of(play, Viewport { columns: area.columns, rows: 2 * area.rows }, support)
-  dashed_column: Int? = if line is some(at) and lawn.is_clear(cells_beside(lawn, at)) {
-    area.column_of(lawn, at)
+  place = Place.fitting(frame, lawn)
+  pixels = pixels_of(play, place, support)
+  dashed_column: Int? = if line is some(at) and lawn.is_clear(cell_under_line(lawn, at)) {
+    place.column_of(lawn, at)
   } else {
     none
   }
 
-  for row in 0..area.rows {
-    for x in 0..area.columns {
+  for row in 0..place.rows {
+    for x in 0..place.columns {
       (upper, lower) = (pixels[2 * row][x], pixels[2 * row + 1][x])
-      is_dash = dashed_column == area.left + x and row % 2 == 0
+      is_dash = dashed_column == place.left + x and row % 2 == 0
       dash = if is_dash { palette.dashed(upper, lower, support) } else { none }
       character = dash else palette.stacked(upper, lower, support)
-      frame.put(area.left + x, area.top + row, character.text, character.style)
+      frame.put(place.left + x, place.top + row, character.text, character.style)
     }
   }
+
+  place
 }
 
 // Where the middle of the wave would be at even intervals, if nothing were in its way.

@@ -21,17 +21,21 @@ test "every cell is under some pixel, and no pixel is off the green" (pixels: Pi
 }
 
 test "a thin barrier and the cup's rim show at any width" {
-  viewport = Viewport { columns: each(20, 33, 80, 211), rows: 20 }
+  place = Place { columns: each(20, 33, 80, 211), rows: 10 }
   lawn = fenced_green()
-  middle_row = surfaces_of(lawn, viewport, :true_color)[10]
+  middle_row = surfaces_of(lawn, place, :true_color)[10]
   expect middle_row.has(:barrier) and middle_row.has(:rim)
 }
 
 test "the green fills an ordinary window, and isn't stretched far in an odd one" {
-  expect Viewport.fitting(Frame.new((80, 19))) == Viewport { columns: 80, rows: 38 }
-  expect Viewport.fitting(Frame.new((120, 35))) == Viewport { columns: 120, rows: 70 }
-  expect Viewport.fitting(Frame.new((300, 10))) == Viewport { columns: 60, rows: 20 }
-  expect Viewport.fitting(Frame.new((40, 100))) == Viewport { columns: 40, rows: 30 }
+  (size, expected) = each(
+    ((80, 19), Place { columns: 80, rows: 19 }),
+    ((120, 35), Place { columns: 120, rows: 35 }),
+    ((300, 10), Place { left: 120, columns: 60, rows: 10 }),
+    ((40, 100), Place { top: 42, columns: 40, rows: 15 }),
+  )
+
+  expect Place.fitting(Frame.new(size), course.open_green.green()) == expected
 }
 
 test "from 80 by 16 up, only Echo Chamber gives up a column, and only at one width" {
@@ -39,29 +43,27 @@ test "from 80 by 16 up, only Echo Chamber gives up a column, and only at one wid
   lawn = hole.green()
   for columns in [66, 72, 78] + List.filled_by(120, more => 80 + more) {
     expected = if hole.name == "Echo Chamber" and columns == 72 { 71 } else { columns }
-    expect Viewport { columns, rows: 24 }.trimmed_for(lawn).columns == expected
+    expect trimmed_width(columns, lawn) == expected
   }
 }
 
 test "the wave is brightest at the tee, and dark far from it" {
   play = Play.new(course.open_green)
-  glows =
-    pixels_of(play, Viewport { columns: 80, rows: 40 }, :true_color)[20].map(pixel => pixel.glow)
+  glows = pixels_of(play, Place { columns: 80, rows: 20 }, :true_color)[20].map(pixel => pixel.glow)
   expect glows.max() == glows[16] and glows[16] > 36
   expect glows[16] > glows[20] > glows[24] > glows[30] == 0
 }
 
 test "the aim line shows the direction, until the putt" {
-  viewport = Viewport { columns: 80, rows: 40 }
+  place = Place { columns: 80, rows: 20 }
   var play = Play.new(course.open_green)
-  expect pixels_of(play, viewport, :true_color)[20][17..].count(pixel => pixel.surface is :aim) == 8
+  expect pixels_of(play, place, :true_color)[20][17..].count(pixel => pixel.surface is :aim) == 8
   for _ in 0..45 { play.adjust(:turn_left) }
-  upward = pixels_of(play, viewport, :true_color)[..20].map(row => row[16].surface)
+  upward = pixels_of(play, place, :true_color)[..20].map(row => row[16].surface)
   expect upward.count(surface => surface is :aim) == 7 and upward[0] is :wall  // One is behind it.
 
   play.roll()
-  expect pixels_of(play, viewport, :true_color)
-    .all(row => row.all(pixel => pixel.surface is not :aim))
+  expect pixels_of(play, place, :true_color).all(row => row.all(pixel => pixel.surface is not :aim))
 }
 
 test "the aim line ends where the middle of the wave goes" {
@@ -84,9 +86,9 @@ test "any window can be drawn, with the aim running off the green" {
   for _ in 0..each(45, 90, 135) { play.adjust(:turn_left) }
   for _ in 0..4 { play.adjust(:harder) }
   var frame = Frame.new(each((0, 0), (1, 1), (7, 50), (80, 19), (301, 77)))
-  draw(edit frame, play, :true_color)
-  viewport = Viewport.fitting(frame)
-  expect frame.text().count("▀") == viewport.columns * viewport.rows / 2
+  place = draw(edit frame, play, :true_color)
+  expect place == Place.fitting(frame, play.lawn.value)
+  expect frame.text().count("▀") == place.columns * place.rows
 }
 
 test "a dip is drawn as rings, and level ground is plain" {
@@ -98,7 +100,7 @@ test "a dip is drawn as rings, and level ground is plain" {
 
 test "with few colors or none, characters show the wave and the course" {
   var frame = Frame.new((80, 19))
-  draw(edit frame, Play.new(course.tunnel), each(ColorSupport.ansi16, :no_color))
+  _ = draw(edit frame, Play.new(course.tunnel), each(ColorSupport.ansi16, :no_color))
   expect frame.text().lines()[8]
     == "█      .:-=+**####**+=-:.         ▒       O            O                       █"
 }
@@ -128,7 +130,7 @@ fn Scene.play(self) -> Play {
 // Draws the picture, and returns the colors that a terminal would show, as rows of pixels.
 fn colors_on_screen(play: Play, size: (Int, Int)) -> List<List<tui.Color>> {
   var frame = Frame.new(size)
-  draw(edit frame, play, :true_color)
+  _ = draw(edit frame, play, :true_color)
   rows = halves(frame)
   expect rows.all(row => row.all(half => half.character == '▀'))
   rows.map(row => row.map(half => half.color))
@@ -197,7 +199,7 @@ test "in a small window or a large one, each pixel shows the cells that are unde
 
 test "Bank Shot in characters: the wave meets the top rail, clear of the wall" {
   var frame = Frame.new((64, 14))
-  draw(edit frame, Scene.off_the_rail.play(), :no_color)
+  _ = draw(edit frame, Scene.off_the_rail.play(), :no_color)
   expect frame.text() == """
     ████████████████████████████████████████████████████████████████
     █                     ..:-==++***++=--:..                      █
@@ -219,7 +221,7 @@ test "Bank Shot in characters: the wave meets the top rail, clear of the wall" {
 test "in an odd window the green is in the middle" {
   (size, margins) = each(((100, 10), (20, 0)), ((40, 25), (0, 5)))
   var frame = Frame.new(size)
-  draw(edit frame, Play.new(course.open_green), :true_color)
+  _ = draw(edit frame, Play.new(course.open_green), :true_color)
   lines = frame.text().lines()
   expect lines.find_where(line => not line.is_blank()) == margins.1
   expect lines[margins.1].find_bytes("▀") == margins.0

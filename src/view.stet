@@ -95,7 +95,7 @@ fn show_hole(app: App, support: ColorSupport, rows: Int) {
     if app.is_lab_open {
       lab_view.draw(edit frame, play, app.game.lab, support)
     } else {
-      picture.draw(edit frame, play, support)
+      _ = picture.draw(edit frame, play, support)
     }
   })
 
