@@ -1,8 +1,8 @@
 // The lab's charts. Each putt has its own, under its name, and they share a scale.
 import extra/tui { Frame, Style }
+import ./bars
 import ./history { History }
 import ./lab { Lab }
-import ./meter
 import ./odds { Odds }
 import ./play { Play }
 
@@ -11,7 +11,6 @@ pub data Series { name: Str, style: Style, play: read Play }
 const dim = Style { dim: true }
 const miss_style = Style { color: :red, bold: true }
 
-const rising_blocks = [" ", "▁", "▂", "▃", "▄", "▅", "▆", "▇", "█"]
 const tallest_graph = 12
 
 const scales: List<Odds> = [
@@ -28,7 +27,7 @@ fn scale_label(scale: Odds) -> Text {
 }
 
 // Returns how many eighths of a character a value fills, where `scale` fills `room` characters.
-fn eighths(value: F64, scale: Odds, room: Int) -> Int {
+fn bar_length(value: F64, scale: Odds, room: Int) -> Int {
   (value / F64(scale) * F64(8 * room)).round().to_int(0, 8 * room) else panic("it's off the scale")
 }
 
@@ -44,7 +43,7 @@ pub fn draw_profiles(edit frame: Frame, all: [Series], lab: Lab) {
     frame.put(axis + 1, 0, series.name, series.style)
     for strip, value in profiles[at] {
       frame.put(axis, strip + 1, "│", dim)
-      frame.put(axis + 1, strip + 1, meter.bar_of(eighths(value, scale, room)), series.style)
+      frame.put(axis + 1, strip + 1, bars.horizontal(bar_length(value, scale, room)), series.style)
     }
 
     label = scale_label(scale)
@@ -64,10 +63,9 @@ pub fn draw_graphs(edit frame: Frame, all: [Series]) {
     frame.put(0, top, "{series.name} in cup, 0-{scale_label(scale)}", series.style)
     axis = top + height + 1
     for x, column in graphs[at] {
-      length = eighths(F64(column.chance), scale, height)
+      length = bar_length(F64(column.chance), scale, height)
       for level in 0..height {
-        block = rising_blocks[(length - 8 * level).clamp(0, 8)]
-        frame.put(x, axis - 1 - level, block, series.style)
+        frame.put(x, axis - 1 - level, bars.upright_at(length, level), series.style)
       }
 
       frame.put(x, axis, axis_mark(column.misses), if column.misses > 0 { miss_style } else { dim })

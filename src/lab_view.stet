@@ -13,8 +13,17 @@ const least_panel_columns = 20
 const least_profile_columns = 14
 const most_number_rows = 8
 
-// The green keeps at least this many columns, or else there's no room for the lab.
+// The green keeps at least this many columns, or else there's no room for the lab. It has to keep
+// more for the lab to have profiles, and more again for it to have graphs.
 const least_green_columns = 26
+const least_green_columns_with_profiles = 32
+const least_green_columns_with_graphs = 38
+
+// A profile of seven strips takes this many rows with its labels.
+const least_profile_rows = 9
+
+// Two graphs that are two rows tall take this many with theirs.
+const least_graph_rows = 9
 
 const dim = Style { dim: true }
 const mine_style = Style { color: :yellow }
@@ -31,10 +40,12 @@ fn Layout.fitting(frame: Frame, lines: [Run]) -> Layout {
   profiles = max(least_profile_columns, frame.columns / 6)
   rest = frame.columns - panel - 1
   narrower = rest - profiles - 1
-  if narrower < 32 or frame.rows < 9 { return Layout { green: rest, profiles: none, panel } }
+  if narrower < least_green_columns_with_profiles or frame.rows < least_profile_rows {
+    return Layout { green: rest, profiles: none, panel }
+  }
 
-  // Two graphs that are two rows tall take nine rows with their labels.
-  has_graphs = narrower >= 38 and frame.rows >= most_number_rows + 9
+  has_graphs = narrower >= least_green_columns_with_graphs
+    and frame.rows >= most_number_rows + least_graph_rows
   Layout { green: narrower, profiles, panel, has_graphs }
 }
 

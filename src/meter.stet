@@ -1,9 +1,8 @@
 // The row that shows the chance of being in the cup.
 import extra/term_ui as ui
 import extra/tui { Style }
+import ./bars
 import ./odds { Odds }
-
-const eighths = ["", "▏", "▎", "▍", "▌", "▋", "▊", "▉"]
 
 // In a narrow window the bar gives way first, then the peak and then the words. A number is never
 // cut short, since what's left would read as another number.
@@ -24,10 +23,7 @@ pub fn show(chance: Odds, peak: Odds) {
 }
 
 // Certainty fills all the columns.
-fn bar(chance: Odds, columns: Size) -> Text { bar_of(chance * columns * 8 / odds.certain) }
-
-// `length` is in eighths of a column.
-pub fn bar_of(length: Int) -> Text { "█".repeat(length / 8) + eighths[length % 8] }
+fn bar(chance: Odds, columns: Size) -> Text { bars.horizontal(chance * columns * 8 / odds.certain) }
 
 test bar {
   0, 4      => ""
