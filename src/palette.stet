@@ -4,7 +4,7 @@ import extra/tui { Run, Style }
 
 // What a pixel shows besides the wave. A pixel that covers several cells shows the latest of their
 // cases here, so that a thin barrier or the cup's rim doesn't vanish in a small window.
-pub type Surface = grass | contour | cup | rim | aim | barrier | wall
+pub type Surface = grass | ring | cup | rim | aim | barrier | wall
 
 pub fn more_prominent(a: Surface, b: Surface) -> Surface {
   if Int(a) > Int(b) { a } else { b }
@@ -32,7 +32,7 @@ fn Rgb.toward(self, other: Rgb, part: Int, whole: Int) -> Rgb {
 
 table surface_color(surface: Surface) -> Rgb {
   :grass   => rgb(8, 36, 26)
-  :contour => rgb(24, 58, 30)
+  :ring    => rgb(24, 58, 30)
   :cup     => rgb(0, 0, 0)
   :rim     => rgb(255, 85, 85)
   :barrier => rgb(175, 95, 215)
@@ -57,31 +57,34 @@ fn lit(surface: Rgb, glow: Glow) -> Rgb {
   ramp[stop - 1].toward(ramp[stop], glow - stop * span, span)
 }
 
-// The 256 colors have no green as dark as the grass, so the nearest would be a gray. There the
-// ground has at least the green of their two darkest greens, which the wave then adds to.
-table least_green(surface: Surface, support: ColorSupport) -> Int {
-  :grass   | :ansi256 => 95
-  :contour | :ansi256 => 135
-  _        | _        => 0
-}
-
-fn Rgb.with_green_from(self, least: Int) -> Rgb { rgb(@red, max(@green, least), @blue) }
-
-// The faintest wave that changes the color of plain grass, in 256 colors.
-const faintest_tint = 3
-
-fn Pixel.color(self, support: ColorSupport) -> tui.Color {
-  // In 256 colors a ring's lighter green would show through the wave, and look like a fringe.
-  hides_ring = support is :ansi256 and @surface is :contour and @glow >= faintest_tint
-  surface = if hides_ring { Surface.grass } else { @surface }
-  unlit = surface_color(surface)
-  shown = match surface {
-    :grass | :contour | :cup => lit(unlit, @glow).with_green_from(least_green(surface, support))
+fn Pixel.in_true_color(self) -> Rgb {
+  unlit = surface_color(@surface)
+  match @surface {
+    :grass | :ring | :cup => lit(unlit, @glow)
     // These have to stay recognizable under the wave.
     :rim | :barrier => unlit.toward(rgb(255, 255, 255), @glow, 3 * brightest)
     :wall | :aim => unlit
   }
+}
 
+// The 256 colors have no green as dark as the grass, so the nearest would be a gray. The grass and
+// its rings get at least the green of their two darkest greens, which the wave then adds to. A
+// ring's would show through the wave and look like a fringe, so a wave that's bright enough to tint
+// plain grass has only grass under it.
+fn Pixel.in_256_colors(self) -> Rgb {
+  faintest_tint = 3
+  (ground, least_green): (Surface, Int) = match @surface {
+    :ring if @glow < faintest_tint => (:ring, 135)
+    :ring | :grass => (:grass, 95)
+    :cup | :rim | :aim | :barrier | :wall => return @in_true_color()
+  }
+
+  shown = lit(surface_color(ground), @glow)
+  Rgb { ..shown, green: max(shown.green, least_green) }
+}
+
+fn Pixel.color(self, support: ColorSupport) -> tui.Color {
+  shown = if support is :ansi256 { @in_256_colors() } else { @in_true_color() }
   :rgb(u8(shown.red), u8(shown.green), u8(shown.blue))
 }
 
@@ -95,9 +98,8 @@ fn Pixel.character(self) -> Run {
     :barrier => ("▒", :magenta)
     :rim => ("O", :red)
     :aim => ("•", :magenta)
-    :contour if shade == 0 => ("`", :green)
-    :grass | :contour | :cup =>
-      (shades[shade], if shade < shades.size / 2 { :cyan } else { :yellow })
+    :ring if shade == 0 => ("`", :green)
+    :grass | :ring | :cup => (shades[shade], if shade < shades.size / 2 { :cyan } else { :yellow })
   }
 
   Run { text, style: Style { color } }
@@ -122,7 +124,7 @@ pub fn stacked(upper: Pixel, lower: Pixel, support: ColorSupport) -> Run {
 
 // Returns a dash of the lab's line, over two pixels, or none if it would hide more than the wave.
 pub fn dashed(upper: Pixel, lower: Pixel, support: ColorSupport) -> Run? {
-  if more_prominent(upper.surface, lower.surface) is not :grass | :contour | :cup { return none }
+  if more_prominent(upper.surface, lower.surface) is not :grass | :ring | :cup { return none }
   if not splits_characters(support) { return Run { text: "╎", style: Style { bold: true } } }
   ink: tui.Color = if upper.glow > brightest / 2 { :rgb(0, 0, 0) } else { :rgb(255, 255, 255) }
   Run { text: "╎", style: Style { color: ink, background: upper.color(support) } }

@@ -1,20 +1,20 @@
 import ./helpers { Window, color_of, halves, lightness, putt }
 
 test "more probability always looks brighter" {
-  surface = each(Surface.grass, :contour, :cup)
+  surface = each(Surface.grass, :ring, :cup)
   shown = List.filled_by(brightest + 1, glow => lightness(color_of(Pixel { surface, glow })))
   for glow in 1..=brightest { expect shown[glow - 1] < shown[glow] }
 }
 
 test "the wave shows on everything that it can be on" {
-  surface = each(Surface.grass, :contour, :cup, :rim, :barrier)
+  surface = each(Surface.grass, :ring, :cup, :rim, :barrier)
   support = each(ColorSupport.true_color, :ansi256)
   shown = [0, brightest / 2, brightest].map(glow => Pixel { surface, glow }.color(support))
   expect shown[0] != shown[1] and shown[1] != shown[2]
 }
 
 test "without colors, it shades the slopes and the cup as it does the grass" {
-  surface = each(Surface.contour, :cup)
+  surface = each(Surface.ring, :cup)
   for glow in 5..=brightest {
     expect Pixel { surface, glow }.character() == Pixel { surface: :grass, glow }.character()
   }
@@ -45,7 +45,7 @@ fn as_sent(color: tui.Color) -> tui.Color {
 test "in 256 colors the grass is green, and its rings are a lighter green" {
   for glow in 0..=2 {
     expect sent_in_256_colors(Pixel { surface: :grass, glow }) == :rgb(0, 95, 0)
-    expect sent_in_256_colors(Pixel { surface: :contour, glow }) == :rgb(0, 135, 0)
+    expect sent_in_256_colors(Pixel { surface: :ring, glow }) == :rgb(0, 135, 0)
   }
 }
 
@@ -55,7 +55,7 @@ fn green_in(color: tui.Color) -> Int {
 }
 
 test "in 256 colors even a faint wave shows on the grass, and never darkens or grays it" {
-  surface = each(Surface.grass, :contour)
+  surface = each(Surface.grass, :ring)
   unlit = sent_in_256_colors(Pixel { surface, glow: 0 })
   plain = sent_in_256_colors(Pixel { surface: :grass, glow: 0 })
   for glow in 3..=brightest {
@@ -64,7 +64,7 @@ test "in 256 colors even a faint wave shows on the grass, and never darkens or g
   }
 }
 
-test "in 256 colors, the wave on hole 8 is one hump, with no bands along the rings" {
+test "in 256 colors, the wave on hole 8 is one hump, with no stripes along the rings" {
   var window = Window.after("8{putt(90)}", :ansi256)
   for row in halves(window.look())[20..22] {
     lightnesses = row[28..40].map(half => lightness(as_sent(half.color)))
@@ -74,14 +74,15 @@ test "in 256 colors, the wave on hole 8 is one hump, with no bands along the rin
 
 test "in 256 colors, the rings show away from the ball on the tee of holes 8 and 9" {
   var window = Window.after(each("8", "9"), :ansi256)
-  var bands = halves(window.look())[26][34..78].map(half => as_sent(half.color))
-  bands.dedup()
-  expect bands.size >= 4 and bands.all(color => color == :rgb(0, 95, 0) or color == :rgb(0, 135, 0))
+  var greens = halves(window.look())[26][34..78].map(half => as_sent(half.color))
+  greens.dedup()
+  expect greens.size >= 4
+    and greens.all(color => color == :rgb(0, 95, 0) or color == :rgb(0, 135, 0))
 }
 
 test "in 256 colors, the rings are hidden just where the wave is bright enough to tint grass" {
   for glow in 0..=brightest {
-    [grass, ring] = [Surface.grass, :contour].map(surface => {
+    [grass, ring] = [Surface.grass, :ring].map(surface => {
       sent_in_256_colors(Pixel { surface, glow })
     }) else panic("two surfaces")
 

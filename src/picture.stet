@@ -12,8 +12,8 @@ import ./wave { Wave }
 // The green is stretched to fill the frame, but by no more than this, so the cup stays roundish.
 const max_stretch = 1.5
 
-// A slope is drawn as bands of two shades, each this much higher than the last.
-const contour_step = 0.1
+// A dip is drawn as rings with plain grass between them. Each of those spans this much height.
+const ring_height = 0.1
 
 // Where the picture is in a frame, in characters.
 pub data Place { left: Int = 0, top: Int = 0, columns: Int, rows: Int }
@@ -64,7 +64,7 @@ fn surface_of(lawn: Green, cell: Int) -> Surface {
     :wall => :wall
     :barrier(_) => :barrier
     :grass(height) if not lawn.is_in_cup[cell] => {
-      if (height / contour_step).floor().floor_mod(2.0) == 0.0 { :grass } else { :contour }
+      if (height / ring_height).floor().floor_mod(2.0) == 0.0 { :grass } else { :ring }
     }
     :grass(_) => {
       is_inner = [-1, 1, -green.width, green.width].all(step => lawn.is_in_cup[cell + step])

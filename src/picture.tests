@@ -93,9 +93,9 @@ test "any window can be drawn, with the aim running off the green" {
 
 test "a dip is drawn as rings, and level ground is plain" {
   lawn = Green.new([:dip(circle(50.5, 40.5, 20.0), 0.35)], circle(120.0, 40.0, 10.0))
-  var bands = List.filled_by(40, x => surface_of(lawn, cell_at(50 + x, 40)))
-  bands.dedup()
-  expect bands == [:grass, :contour, :grass, :contour, :grass]
+  var surfaces = List.filled_by(40, x => surface_of(lawn, cell_at(50 + x, 40)))
+  surfaces.dedup()
+  expect surfaces == [:grass, :ring, :grass, :ring, :grass]
 }
 
 test "with few colors or none, characters show the wave and the course" {
