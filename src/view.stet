@@ -76,9 +76,22 @@ pub fn show(edit app: App, support: ColorSupport, is_painting: Bool) {
 
   timing.keep_time(edit app, is_painting)
   keys.handle_play(edit app.game.play)
+  prove if old app.game.play.phase is :paused and app.game.play.phase is :rolling {
+    any ui.is_pressed(key, _, _) returned is_down { is_down and key == :char(' ') }
+  }
+
+  prove Play.step called
+    or app.game.play.history.moment
+      <= old app.game.play.history.moment + (if is_painting { 0 } else { 1 })
+
+  spec played = app.game.play
   keys.handle_lab(edit app)
   keys.handle_course(edit app)
   keys.handle_menu(edit app)
+
+  // Those three can only send a putt back to the tee, so they never set one rolling or move it on.
+  prove if app.game.play.phase is :rolling { played.phase is :rolling }
+  prove app.game.play.history.moment <= played.history.moment
 
   // This does nothing unless one of those handlers has changed the moment.
   app.game.lab.follow(app.game.play.history.moment)
