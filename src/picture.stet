@@ -94,14 +94,16 @@ fn surfaces_of(lawn: Green, place: Place, support: ColorSupport) -> List<List<Su
   tall = if palette.splits_characters(support) { 1 } else { 2 }
   columns = cells_shown(bands.across(lawn), place.columns, green.width)
   rows = cells_shown(bands.down(lawn), place.pixel_rows() / tall, green.depth)
-  List.filled_by(place.pixel_rows(), y => List.filled_by(place.columns, x => {
-    columns_under = cells_under(x, place.columns, green.width)
+  List.filled_by(place.pixel_rows(), y => {
     rows_under = cells_under(y, place.pixel_rows(), green.depth)
-    palette.more_prominent(
-      most_prominent(lawn, columns[x], rows[y / tall], is_solid: true),
-      most_prominent(lawn, columns_under, rows_under, is_solid: false),
-    )
-  }))
+    List.filled_by(place.columns, x => {
+      columns_under = cells_under(x, place.columns, green.width)
+      palette.more_prominent(
+        most_prominent(lawn, columns[x], rows[y / tall], is_solid: true),
+        most_prominent(lawn, columns_under, rows_under, is_solid: false),
+      )
+    })
+  })
 }
 
 // Blends the four cells around a point, so the wave is smooth in a large window.
